@@ -1,0 +1,1 @@
+fn main() { Console.print("NOTICE TO ALL EPIPHYTES") }
