@@ -1,0 +1,97 @@
+// Ten years of weather, drawn from the seed alone before the player decides anything.
+import random { Rng }
+import ./tree { Flat }
+
+pub const years = 10
+pub const seasons_a_year = 4
+pub const seasons = years * seasons_a_year
+
+// From driest to wettest.
+pub type Rain = drought | showers | downpour | storm
+
+// Showers and downpours feed the tenants and make them leak. The two extremes do neither.
+pub fn Rain.is_useful(self) -> Bool { self is :showers | :downpour }
+
+// The half of the crown that faces the year's wind, and catches most of the dust.
+pub table Side | flats: [Flat; 2] {
+  left         | [:a, :b]
+  right        | [:c, :d]
+}
+
+// The dust is in grains, for an average year. The odds are in tenths, in the order of Rain.
+pub table Quarter | title: Str    | least_dust: Int | most_dust: Int | rain_odds: [F64; 4] {
+  great_rains     | "Great Rains" | 12              | 24             | [0, 2, 5, 3]
+  late_rains      | "Late Rains"  | 4               | 10             | [1, 4, 4, 1]
+  dry_season      | "Dry Season"  | 0               | 3              | [6, 3, 1, 0]
+  first_rains     | "First Rains" | 3               | 9              | [2, 4, 3, 1]
+}
+
+pub data Forecast { rain: Rain, grains: Int, side: Side }
+
+pub data Weather {
+  rain: Rain,
+  dust: List<Flat>,    // where each grain lands
+  crossing_days: Int,  // how long this dust took over the Atlantic
+  frog_perch: Flat,    // where the frog leaves what she swallowed last season
+  forecast: Forecast,
+}
+
+// Seasons are counted from 0, and years from 1.
+pub fn year(season: Size) -> Int { season / seasons_a_year + 1 }
+pub fn quarter(season: Size) -> Quarter { Quarter.all[season % seasons_a_year] }
+
+pub fn decade(seed: u64) -> List<Weather> uses nothing {
+  claim result.size == seasons
+
+  var rng = random.new(seed), all = List<Weather>()
+  var side = Side.left, dust_percent = 100
+  for season in 0..seasons {
+    if quarter(season) == :great_rains {
+      side = Side.all[rng.below(2)]
+      dust_percent = rng.between(60, 140)
+    }
+
+    all.push(draw_weather(edit rng, quarter(season), side, dust_percent))
+  }
+
+  all
+}
+
+fn draw_weather(edit rng: Rng, time_of_year: Quarter, side: Side, dust_percent: Int) -> Weather {
+  rain = Rain.all[rng.weighted(time_of_year.rain_odds) else panic("the odds add up to ten")]
+  grains = rng.between(time_of_year.least_dust, time_of_year.most_dust) * dust_percent / 100
+  var dust = List<Flat>()
+  for _ in 0..grains { dust.push(draw_landing(edit rng, side)) }
+
+  Weather {
+    rain,
+    dust,
+    crossing_days: rng.between(5, 11),
+    frog_perch: Side.all[rng.below(2)].flats[rng.below(2)],
+    forecast: Forecast {
+      rain: guess_rain(edit rng, rain),
+      grains: grains * rng.between(60, 150) / 100,
+      side,
+    },
+  }
+}
+
+// Three grains in four land on the windward side.
+fn draw_landing(edit rng: Rng, windward: Side) -> Flat {
+  leeward: Side = if windward == :left { :right } else { :left }
+  side = if rng.below(4) == 0 { leeward } else { windward }
+  side.flats[rng.below(2)]
+}
+
+// The forecast is right seven times in ten, and otherwise one step out.
+fn guess_rain(edit rng: Rng, rain: Rain) -> Rain {
+  claim (Int(result) - Int(rain)).abs() <= 1
+
+  if rng.below(10) < 7 { return rain }
+  match rain {
+    :drought => :showers
+    :showers => if rng.below(2) == 0 { :drought } else { :downpour }
+    :downpour => if rng.below(2) == 0 { :showers } else { :storm }
+    :storm => :downpour
+  }
+}
