@@ -127,7 +127,48 @@ pub fn Ledger.post(edit self, event: Event, amount: Size) {
   }
 }
 
-pub fn Ledger.post_all(edit self, event: Event) { @post(event, @count(event.source())) }
+pub fn Ledger.post_all(edit self, event: Event) {
+  claim @grains.size == old @grains.size and @season == old @season
+  claim every place: Place {
+    @count(place) == (old self).count(place) + gain(event, (old self).count(event.source()), place)
+  }
+
+  @post(event, @count(event.source()))
+}
+
+// Like `post_all` for each event, but at the same moment, so that two places can trade grains.
+pub fn Ledger.post_both(edit self, first: Event, second: Event) {
+  require first.source() != second.source()
+  claim @grains.size == old @grains.size and @season == old @season
+  claim every place: Place {
+    @count(place)
+      == (old self).count(place)
+        + gain(first, (old self).count(first.source()), place)
+        + gain(second, (old self).count(second.source()), place)
+  }
+
+  for at in 0..@grains.size {
+    invariant @grains.size == old @grains.size
+    invariant every later in at..@grains.size { @grains[later] == (old @grains)[later] }
+    invariant every place: Place {
+      @count(place)
+        == (old self).count(place)
+          + gain(first, (old @grains)[..at].count(grain => grain.place() == first.source()), place)
+          + gain(
+            second,
+            (old @grains)[..at].count(grain => grain.place() == second.source()),
+            place,
+          )
+    }
+
+    here = @grains[at].place()
+    if here == first.source() {
+      @grains[at].record.push(Entry { season: @season, event: first })
+    } else if here == second.source() {
+      @grains[at].record.push(Entry { season: @season, event: second })
+    }
+  }
+}
 
 pub fn Ledger.close_season(edit self) { @season += 1 }
 
