@@ -1,7 +1,10 @@
 // Who lives where, and what the superintendent may do about it.
+part season
+
 import ./ledger { Ledger, Mishap }
 import ./species { Species }
 import ./tree { Flat }
+import ./weather { Rain, Weather }
 
 pub data Tenant {
   species: Species,

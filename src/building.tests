@@ -62,3 +62,57 @@ test "orders that make no sense are refused" {
   expect building.carry_out(:move(:a, :a)) fails :already_there(:moss, :a)
   expect building.carry_out(:house(:moss, :a)) fails :already_there(:moss, :a)
 }
+
+// Passes a season in which this many grains land on A.
+fn Building.endure(edit self, rain: Rain, grains: Size = 0) {
+  @pass_season(Weather {
+    rain,
+    dust: List.filled(grains, Flat.a),
+    crossing_days: 7,
+    frog_perch: :d,
+    forecast: weather.Forecast { rain, grains, side: :left },
+  })
+}
+
+test "on a bare tree, dust lies in a drought, drops a floor in showers, and is otherwise lost" {
+  (rain, place) = each(
+    (Rain.drought, Place.loose(:a)),
+    (Rain.showers, Place.loose(:e)),
+    (Rain.downpour, Place.ground),
+    (Rain.storm, Place.ground),
+  )
+  var building = Building()
+  building.endure(rain, 1)
+
+  expect building.places() == [place]
+}
+
+test "a downpour offers one tenant's leftovers to the next" {
+  var building = Building()
+  building.lodge(:wisp, :a, 0)
+  building.lodge(:jewel, :h, 0)
+  building.endure(:downpour, 7)
+
+  expect (building.held(:a), building.held(:h), building.ledger.count(:ground)) == (2, 2, 3)
+}
+
+test "only bromeliads feed in a drought" {
+  (species, held) = each((Species.wisp, 2), (:tank, 2), (:moss, 0), (:diva, 0), (:jewel, 0))
+  var building = Building()
+  building.lodge(species, :a, 0)
+  building.endure(:drought, 2)
+
+  expect (building.held(:a), building.loose(:a)) == (held, 2 - held)
+}
+
+test "a storm flushes everyone but moss and the flat below it, and moss catches what it can" {
+  var building = Building()
+  building.lodge(:wisp, :a, 2)
+  building.lodge(:moss, :e, 1)
+  building.lodge(:diva, :h, 3)
+  building.lodge(:tank, :j, 5)
+  building.endure(:storm, 10)
+
+  expect [Flat.a, :e, :h, :j].map(flat => building.held(flat)) == [0, 9, 3, 0]
+  expect building.ledger.count(:ground) == 9
+}
