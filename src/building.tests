@@ -64,7 +64,7 @@ test "orders that make no sense are refused" {
 }
 
 // Passes a season in which this many grains land on A.
-fn Building.endure(edit self, rain: Rain, grains: Size = 0) {
+fn Building.endure(edit self, rain: Rain, grains: Size = 0) -> List<Incident> {
   @pass_season(Weather {
     rain,
     dust: List.filled(grains, Flat.a),
@@ -82,7 +82,7 @@ test "on a bare tree, dust lies in a drought, drops a floor in showers, and is o
     (Rain.storm, Place.ground),
   )
   var building = Building()
-  building.endure(rain, 1)
+  _ = building.endure(rain, 1)
 
   expect building.places() == [place]
 }
@@ -91,7 +91,7 @@ test "a downpour offers one tenant's leftovers to the next" {
   var building = Building()
   building.lodge(:wisp, :a, 0)
   building.lodge(:jewel, :h, 0)
-  building.endure(:downpour, 7)
+  _ = building.endure(:downpour, 7)
 
   expect (building.held(:a), building.held(:h), building.ledger.count(:ground)) == (2, 2, 3)
 }
@@ -100,7 +100,7 @@ test "only bromeliads feed in a drought" {
   (species, held) = each((Species.wisp, 2), (:tank, 2), (:moss, 0), (:diva, 0), (:jewel, 0))
   var building = Building()
   building.lodge(species, :a, 0)
-  building.endure(:drought, 2)
+  _ = building.endure(:drought, 2)
 
   expect (building.held(:a), building.loose(:a)) == (held, 2 - held)
 }
@@ -111,8 +111,50 @@ test "a storm flushes everyone but moss and the flat below it, and moss catches 
   building.lodge(:moss, :e, 1)
   building.lodge(:diva, :h, 3)
   building.lodge(:tank, :j, 5)
-  building.endure(:storm, 10)
 
+  expect building.endure(:storm, 10) == [
+    Incident { flat: :a, species: :wisp, fortune: :battered },
+    Incident { flat: :j, species: :tank, fortune: :battered },
+  ]
   expect [Flat.a, :e, :h, :j].map(flat => building.held(flat)) == [0, 9, 3, 0]
   expect building.ledger.count(:ground) == 9
+}
+
+test "a third of what a tenant holds leaks to the flat below, unless it's dry or stormy" {
+  (rain, leak) = each((Rain.showers, 2), (:downpour, 2), (:drought, 0), (:storm, 0))
+  var building = Building()
+  building.lodge(:moss, :a, 8)
+  _ = building.endure(rain)
+
+  expect (building.held(:a), building.loose(:e)) == (8 - leak, leak)
+}
+
+test "one tenant's petals pay for the next one's flower" {
+  var building = Building()
+  building.lodge(:jewel, :j, 2)
+  building.lodge(:jewel, :k, 0)
+
+  expect building.endure(:showers) == [Incident { flat: :j, species: :jewel, fortune: :flowered }]
+  expect building.endure(:showers) == [Incident { flat: :k, species: :jewel, fortune: :flowered }]
+  expect building.places() == [:ground, :ground]
+}
+
+test "a flower takes enough grains, and the right light" {
+  (flat, grains, flowers) = each((Flat.e, 4, 1), (:h, 9, 1), (:e, 3, 0), (:a, 4, 0), (:j, 4, 0))
+  var building = Building()
+  building.lodge(:diva, flat, grains)
+
+  expect building.endure(:drought).size == flowers
+  expect building.held(flat) == grains - 4 * flowers
+}
+
+test "the frog takes two grains from the lowest tank, and leaves them in the crown" {
+  var building = Building()
+  building.lodge(:tank, :e, 2)
+  building.lodge(:tank, :j, 3)
+  _ = building.endure(:showers)
+  expect (building.held(:e), building.held(:j), building.ledger.count(:frog)) == (2, 1, 2)
+
+  _ = building.endure(:drought)
+  expect (building.loose(:d), building.ledger.count(:frog)) == (2, 0)
 }

@@ -1,22 +1,34 @@
 // What a season does to the building.
 part of building
 
-pub fn Building.pass_season(edit self, sky: Weather) {
+pub const leaks_one_in = 3
+pub const frog_appetite = 2
+
+pub type Fortune = flowered | battered
+pub data Incident { flat: Flat, species: Species, fortune: Fortune }
+
+// Returns what befell the tenants.
+pub fn Building.pass_season(edit self, sky: Weather) -> List<Incident> {
   // The building's entire income is the dust.
   claim @ledger.grains.size == old @ledger.grains.size + sky.dust.size
   claim @ledger.season == old @ledger.season + 1
 
+  var incidents = List<Incident>()
   for flat in sky.dust { @ledger.land(flat) }
-  @rain(sky.rain)
+  @ledger.post_all(:returned(sky.frog_perch))
+  @rain(sky.rain, edit incidents)
+  if sky.rain.is_useful() { @feed_frog() }
+  for flat in Flat.all { @flower_or_leak(flat, sky.rain, edit incidents) }
   @ledger.close_season()
+  incidents
 }
 
 // Each tenant feeds on what's loose in its flat, and the rain takes the rest to the flat below.
-fn Building.rain(edit self, rain: Rain) {
+fn Building.rain(edit self, rain: Rain, edit incidents: List<Incident>) {
   // Going down, the leftovers meet every flat on the way. Going up, they fall just one floor.
   flats = if rain == :showers { Flat.all.reversed() } else { copy Flat.all[..] }
   for flat in flats {
-    if rain == :storm { @batter(flat) }
+    if rain == :storm { @batter(flat, edit incidents) }
     @feed(flat, rain)
     if rain != :drought { @ledger.post_all(:washed(flat)) }
   }
@@ -41,7 +53,32 @@ fn Building.is_sheltered(self, flat: Flat) -> Bool {
   (flat.above() + [flat]).any(near => @tenant(near)?.species == :moss)
 }
 
-fn Building.batter(edit self, flat: Flat) {
-  tenant = @tenant(flat) else return
-  if not @is_sheltered(flat) { @ledger.post_all(:dropped(flat, tenant.species, :battered)) }
+fn Building.batter(edit self, flat: Flat, edit incidents: List<Incident>) {
+  Tenant { species, .. } = @tenant(flat) else return
+  if not @is_sheltered(flat) and @held(flat) > 0 {
+    @ledger.post_all(:dropped(flat, species, :battered))
+    incidents.push(Incident { flat, species, fortune: :battered })
+  }
+}
+
+// The frog dines in the lowest tank that has anything in it.
+fn Building.feed_frog(edit self) {
+  for flat in reverse Flat.all {
+    stock = @ledger.count(:tenant(flat, :tank))
+    if stock > 0 {
+      @ledger.post(:swallowed(flat), min(stock, frog_appetite))
+      return
+    }
+  }
+}
+
+// What's spent on a flower falls to the flat below as petals, where it can be used again.
+fn Building.flower_or_leak(edit self, flat: Flat, rain: Rain, edit incidents: List<Incident>) {
+  Tenant { species, .. } = @tenant(flat) else return
+  if species.bloom() is some(bloom) and bloom.suits(flat.floor) and @held(flat) >= bloom.cost {
+    @ledger.post(:flowered(flat, species), bloom.cost)
+    incidents.push(Incident { flat, species, fortune: :flowered })
+  } else if rain.is_useful() {
+    @ledger.post(:leaked(flat, species), @held(flat) / leaks_one_in)
+  }
 }
