@@ -6,10 +6,19 @@ import ./species { Species }
 import ./tree { Flat }
 import ./weather { Rain, Weather }
 
+pub const overgrown_after = 10
+pub const leaves_after = 6
+
 pub data Tenant {
   species: Species,
-  growth: Size = 0,  // seasons in which it has fed since it was housed or pruned
+  growth: Size = 0,         // seasons in which it has fed since it was housed or pruned
+  seasons_unfed: Size = 0,  // in a row
 }
+
+pub fn Tenant.is_overgrown(self) -> Bool { @growth >= overgrown_after }
+
+// Two more seasons without a meal will do it, which leaves the superintendent time to act.
+pub fn Tenant.is_about_to_leave(self) -> Bool { @seasons_unfed >= leaves_after - 2 }
 
 pub type Building { tenants: Map<Flat, Tenant> = Map(), pub readonly ledger: Ledger = Ledger() }
   // The books never put a grain in a tenant who doesn't live there.
@@ -30,6 +39,11 @@ pub fn Building.loose(self, flat: Flat) -> Size { @ledger.count(:loose(flat)) }
 pub fn Building.held(self, flat: Flat) -> Size {
   tenant = @tenant(flat) else return 0
   @ledger.count(:tenant(flat, tenant.species))
+}
+
+// Nothing flowers beneath an overgrown neighbor.
+pub fn Building.is_shaded(self, flat: Flat) -> Bool {
+  flat.above().any(upper => @tenant(upper) is some(tenant) and tenant.is_overgrown())
 }
 
 pub fn Building.carry_out(edit self, order: Order) {

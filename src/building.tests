@@ -158,3 +158,42 @@ test "the frog takes two grains from the lowest tank, and leaves them in the cro
   _ = building.endure(:drought)
   expect (building.loose(:d), building.ledger.count(:frog)) == (2, 0)
 }
+
+// Houses moss in A, and feeds it a grain in each of this many seasons.
+fn with_old_moss(meals: Size) -> Building {
+  var building = Building()
+  building.lodge(:moss, :a, 0)
+  for _ in 0..meals { _ = building.endure(:downpour, 1) }
+  building
+}
+
+test "after ten meals a tenant shades the flat below, until it's pruned" {
+  expect not with_old_moss(9).is_shaded(:e)
+
+  var building = with_old_moss(10)
+  building.lodge(:diva, :e, 4)
+  expect building.endure(:drought).is_empty()
+
+  building.carry_out(:prune(:a))
+  expect building.endure(:drought) == [Incident { flat: :e, species: :diva, fortune: :flowered }]
+}
+
+test "a storm tears off an overgrown tenant, and its grains go to the ground" {
+  var building = with_old_moss(10)
+
+  expect building.endure(:storm) == [Incident { flat: :a, species: :moss, fortune: :torn_off }]
+  expect building.tenant(:a) is none and building.ledger.count(:ground) == 10
+}
+
+test "a tenant leaves after six seasons in a row without a meal, and warns of it after four" {
+  var building = with_old_moss(0)
+  for _ in 0..5 { _ = building.endure(:drought) }
+  _ = building.endure(:showers, 1)
+  for unfed in 1..=5 {
+    expect building.endure(:drought).is_empty()
+    expect building.tenant(:a)?.is_about_to_leave() == (unfed >= 4)
+  }
+
+  expect building.endure(:drought) == [Incident { flat: :a, species: :moss, fortune: :starved }]
+  expect building.tenant(:a) is none and building.loose(:a) == 1
+}

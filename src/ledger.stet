@@ -8,7 +8,7 @@ import ./tree { Flat }
 pub type Place = sahara | loose(Flat) | tenant(Flat, Species) | frog | ground
 
 // Why a tenant let go of a grain that it would rather have kept.
-pub type Mishap = pruned | jostled | evicted | battered | torn_off
+pub type Mishap = pruned | jostled | evicted | battered | torn_off | abandoned
 
 pub type Event =
   | landed(Flat)

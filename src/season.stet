@@ -4,7 +4,7 @@ part of building
 pub const leaks_one_in = 3
 pub const frog_appetite = 2
 
-pub type Fortune = flowered | battered
+pub type Fortune = flowered | battered | torn_off | starved
 pub data Incident { flat: Flat, species: Species, fortune: Fortune }
 
 // Returns what befell the tenants.
@@ -16,22 +16,31 @@ pub fn Building.pass_season(edit self, sky: Weather) -> List<Incident> {
   var incidents = List<Incident>()
   for flat in sky.dust { @ledger.land(flat) }
   @ledger.post_all(:returned(sky.frog_perch))
-  @rain(sky.rain, edit incidents)
+  fed = @rain(sky.rain, edit incidents)
   if sky.rain.is_useful() { @feed_frog() }
   for flat in Flat.all { @flower_or_leak(flat, sky.rain, edit incidents) }
+
+  // This comes last, so that a tenant who becomes overgrown does no harm until it has been
+  // reported.
+  for flat in Flat.all { @age(flat, fed.has(flat), edit incidents) }
   @ledger.close_season()
   incidents
 }
 
 // Each tenant feeds on what's loose in its flat, and the rain takes the rest to the flat below.
-fn Building.rain(edit self, rain: Rain, edit incidents: List<Incident>) {
+// Returns the flats whose tenants fed.
+fn Building.rain(edit self, rain: Rain, edit incidents: List<Incident>) -> List<Flat> {
+  var fed = List<Flat>()
+
   // Going down, the leftovers meet every flat on the way. Going up, they fall just one floor.
   flats = if rain == :showers { Flat.all.reversed() } else { copy Flat.all[..] }
   for flat in flats {
     if rain == :storm { @batter(flat, edit incidents) }
-    @feed(flat, rain)
+    if @feed(flat, rain) > 0 { fed.push(flat) }
     if rain != :drought { @ledger.post_all(:washed(flat)) }
   }
+
+  fed
 }
 
 fn can_feed(species: Species, rain: Rain) -> Bool {
@@ -42,10 +51,13 @@ fn can_feed(species: Species, rain: Rain) -> Bool {
   }
 }
 
-fn Building.feed(edit self, flat: Flat, rain: Rain) {
-  tenant = @tenant(flat) else return
-  if not can_feed(tenant.species, rain) { return }
-  @ledger.post(:absorbed(flat, tenant.species), min(@loose(flat), tenant.species.appetite))
+// Returns how many grains the tenant took.
+fn Building.feed(edit self, flat: Flat, rain: Rain) -> Size {
+  Tenant { species, .. } = @tenant(flat) else return 0
+  if not can_feed(species, rain) { return 0 }
+  meal = min(@loose(flat), species.appetite)
+  @ledger.post(:absorbed(flat, species), meal)
+  meal
 }
 
 // Moss shelters itself, and the flat that it drips into.
@@ -54,8 +66,12 @@ fn Building.is_sheltered(self, flat: Flat) -> Bool {
 }
 
 fn Building.batter(edit self, flat: Flat, edit incidents: List<Incident>) {
-  Tenant { species, .. } = @tenant(flat) else return
-  if not @is_sheltered(flat) and @held(flat) > 0 {
+  tenant = @tenant(flat) else return
+  species = tenant.species
+  if tenant.is_overgrown() {
+    @vacate(flat, :torn_off)
+    incidents.push(Incident { flat, species, fortune: :torn_off })
+  } else if not @is_sheltered(flat) and @held(flat) > 0 {
     @ledger.post_all(:dropped(flat, species, :battered))
     incidents.push(Incident { flat, species, fortune: :battered })
   }
@@ -75,10 +91,25 @@ fn Building.feed_frog(edit self) {
 // What's spent on a flower falls to the flat below as petals, where it can be used again.
 fn Building.flower_or_leak(edit self, flat: Flat, rain: Rain, edit incidents: List<Incident>) {
   Tenant { species, .. } = @tenant(flat) else return
-  if species.bloom() is some(bloom) and bloom.suits(flat.floor) and @held(flat) >= bloom.cost {
+  if species.bloom() is some(bloom)
+      and bloom.suits(flat.floor)
+      and not @is_shaded(flat)
+      and @held(flat) >= bloom.cost {
     @ledger.post(:flowered(flat, species), bloom.cost)
     incidents.push(Incident { flat, species, fortune: :flowered })
   } else if rain.is_useful() {
     @ledger.post(:leaked(flat, species), @held(flat) / leaks_one_in)
+  }
+}
+
+fn Building.age(edit self, flat: Flat, has_fed: Bool, edit incidents: List<Incident>) {
+  tenant = @tenant(flat) else return
+  if has_fed {
+    @tenants[flat] = Tenant { ..tenant, growth: tenant.growth + 1, seasons_unfed: 0 }
+  } else if tenant.seasons_unfed + 1 < leaves_after {
+    @tenants[flat] = Tenant { ..tenant, seasons_unfed: tenant.seasons_unfed + 1 }
+  } else {
+    @vacate(flat, :abandoned)
+    incidents.push(Incident { flat, species: tenant.species, fortune: :starved })
   }
 }
