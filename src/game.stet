@@ -1,0 +1,69 @@
+// One superintendent's ten years.
+import ./building { Building, Incident, Order }
+import ./species { Species }
+import ./weather { Forecast, Weather }
+
+pub const orders_a_season = 3
+
+pub type Game {
+  pub readonly seed: u64,
+  decade: List<Weather>,  // private, so that a report can't give away what's coming
+  pub readonly building: Building,
+  pub readonly orders_left: Size = orders_a_season,
+  pub readonly incidents: List<Incident> = [],  // of the season that has just passed
+  pub readonly flowerings: List<Species> = [],
+}
+  claim @decade.size == weather.seasons and @building.ledger.season <= weather.seasons
+
+  // The weather is the seed's, whatever has been decided since.
+  claim @decade == weather.decade(@seed)
+
+  // The books have as many grains as the Sahara has sent.
+  claim @building.ledger.grains.size == @decade[..@building.ledger.season].sum(sky => sky.dust.size)
+
+pub type Refusal = term_is_over | out_of_orders
+
+// The tree comes with three sitting tenants, to show how it's done.
+pub fn Game.new(seed: u64) -> Game {
+  claim result.seed == seed and result.season() == 0
+
+  var inherited = Building()
+  for order in [Order.house(:moss, :a), :house(:diva, :e), :house(:tank, :h)] {
+    inherited.carry_out(order) catch _ { panic("the flats are vacant") }
+  }
+
+  Game { seed, decade: weather.decade(seed), building: inherited }
+}
+
+// The season that's being planned, which is also how many have passed.
+pub fn Game.season(self) -> Size { @building.ledger.season }
+
+pub fn Game.is_over(self) -> Bool { @season() == weather.seasons }
+
+pub fn Game.forecast(self) -> Forecast? { @decade.get(@season())?.forecast }
+
+pub fn Game.past_weather(self) -> [Weather] { @decade[..@season()] }
+
+pub fn Game.give_order(edit self, order: Order) {
+  claim if fails { identical(self, old self) } else { @orders_left == old @orders_left - 1 }
+  claim @seed == old @seed
+
+  if @is_over() { fail Refusal.term_is_over }
+  if @orders_left == 0 { fail Refusal.out_of_orders }
+  @building.carry_out(order)
+  @orders_left -= 1
+}
+
+pub fn Game.pass_season(edit self) {
+  claim fails == (old self).is_over()
+  claim if fails { identical(self, old self) } else { @season() == (old self).season() + 1 }
+  claim @seed == old @seed
+
+  if @is_over() { fail Refusal.term_is_over }
+  @incidents = @building.pass_season(@decade[@season()])
+  for incident in @incidents {
+    if incident.fortune == :flowered { @flowerings.push(incident.species) }
+  }
+
+  @orders_left = orders_a_season
+}

@@ -1,0 +1,61 @@
+import ./ledger { Place }
+import ./plays { play_at_random }
+import ./tree { Flat }
+
+test "three orders are carried out in a season, and a refused one doesn't count" {
+  var game = Game(1)
+  expect game.give_order(:prune(:k)) fails building.Refusal.vacant(:k)
+  for flat in [Flat.b, :c, :d] { game.give_order(:house(:wisp, flat)) }
+  expect game.give_order(:house(:jewel, :k)) fails Refusal.out_of_orders
+
+  game.pass_season()
+  expect game.give_order(:house(:jewel, :k)) succeeds
+}
+
+test "the term ends after forty seasons" {
+  var game = Game(1)
+  for _ in 0..40 { game.pass_season() }
+
+  expect game.is_over() and game.forecast() is none
+  expect game.pass_season() fails Refusal.term_is_over
+  expect game.give_order(:house(:moss, :k)) fails Refusal.term_is_over
+}
+
+test "the same grains land in the same flats, however the decade is played" (seed: u64, whim: u64) {
+  first = play_at_random(seed, whim, _ => {})
+  second = play_at_random(seed, whim +% 1, _ => {})
+
+  expect first.past_weather() == second.past_weather()
+  expect first.building.ledger.grains.map(grain => grain.record[0])
+    == second.building.ledger.grains.map(grain => grain.record[0])
+}
+
+test "the records agree with what could be seen at the time" (seed: u64, whim: u64) {
+  // Where every grain was as each season ended.
+  var sightings = List<List<Place>>()
+  finished = play_at_random(seed, whim, game => {
+    if game.season() > sightings.size {
+      sightings.push(game.building.ledger.grains.map(grain => grain.place()))
+    }
+  })
+
+  for season, places in sightings {
+    for at, place in places {
+      record = finished.building.ledger.grains[at].record
+      expect record.last_where(entry => entry.season <= season)?.event.destination() == place
+    }
+  }
+}
+
+test "every flowering that's counted was paid for in grains" (seed: u64, whim: u64) {
+  finished = play_at_random(seed, whim, _ => {})
+  for (species, cost) in [(Species.moss, 0), (:wisp, 3), (:tank, 6), (:diva, 4), (:jewel, 2)] {
+    spent = finished.building.ledger.grains.sum(grain => {
+      grain.record.count(entry => entry.event is :flowered(_, spender) and spender == species)
+    })
+
+    expect spent == cost * finished.flowerings.count(flowered => flowered == species)
+  }
+
+  expect not finished.flowerings.has(:moss)
+}
