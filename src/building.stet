@@ -13,6 +13,7 @@ pub data Tenant {
   species: Species,
   growth: Size = 0,         // seasons in which it has fed since it was housed or pruned
   seasons_unfed: Size = 0,  // in a row
+  has_just_flowered: Bool = false,
 }
 
 pub fn Tenant.is_overgrown(self) -> Bool { @growth >= overgrown_after }

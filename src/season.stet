@@ -90,12 +90,15 @@ fn Building.feed_frog(edit self) {
 
 // What's spent on a flower falls to the flat below as petals, where it can be used again.
 fn Building.flower_or_leak(edit self, flat: Flat, rain: Rain, edit incidents: List<Incident>) {
-  Tenant { species, .. } = @tenant(flat) else return
+  tenant = @tenant(flat) else return
+  species = tenant.species
+  @tenants[flat] = Tenant { ..tenant, has_just_flowered: false }
   if species.bloom() is some(bloom)
       and bloom.suits(flat.floor)
       and not @is_shaded(flat)
       and @held(flat) >= bloom.cost {
     @ledger.post(:flowered(flat, species), bloom.cost)
+    @tenants[flat] = Tenant { ..tenant, has_just_flowered: true }
     incidents.push(Incident { flat, species, fortune: :flowered })
   } else if rain.is_useful() {
     @ledger.post(:leaked(flat, species), @held(flat) / leaks_one_in)
