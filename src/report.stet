@@ -1,7 +1,8 @@
 // The report that opens each season.
-import ./building { Building, Fortune }
+import ./building { Building, Fortune, Order }
 import ./game { Game }
 import ./screen { Lines }
+import ./species { Species }
 import ./tree { Flat, Floor }
 import ./weather { Forecast, Rain }
 
@@ -122,4 +123,42 @@ fn forecast_line(forecast: Forecast) -> Text {
   }
 
   "Forecast: probably {rain_name(forecast.rain)}. {dust}."
+}
+
+// Says what an order did, given the building as it was before.
+pub fn receipt(earlier: Building, order: Order) -> Lines {
+  screen.paragraph(match order {
+    :house(species, flat) => {
+      var text = "A {species.title} moves into {flat.letter}."
+      if earlier.tenant(flat) is some(evicted) {
+        text += " The {evicted.species.name} is evicted, and loses its deposit."
+      }
+
+      text + light_warning(species, flat)
+    }
+    :move(from, to) => {
+      var text = moving_notice(earlier, from, to)
+      if earlier.tenant(to) is not none { text += " " + moving_notice(earlier, to, from) }
+      text
+    }
+    :prune(flat) => "The {resident(earlier, flat).name} in {flat.letter} is cut back, and drops "
+      + "{earlier.held(flat).with_noun("grain")}."
+  })
+}
+
+fn moving_notice(earlier: Building, from: Flat, to: Flat) -> Text {
+  species = resident(earlier, from)
+  "The {species.name} goes from {from.letter} to {to.letter}.{light_warning(species, to)}"
+}
+
+fn light_warning(species: Species, flat: Flat) -> Str {
+  if species.bloom() is some(bloom) and not bloom.suits(flat.floor) {
+    " It won't flower in that light."
+  } else {
+    ""
+  }
+}
+
+fn resident(building: Building, flat: Flat) -> Species {
+  building.tenant(flat)?.species else panic("an order for a vacant flat is refused")
 }

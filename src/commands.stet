@@ -1,0 +1,53 @@
+// Reads what the player types.
+import ./building { Order }
+import ./species { Species }
+import ./tree { Flat }
+
+pub type Command = order(Order) | next | look | quit
+
+// The messages never repeat the player's words, which could be of any length.
+pub table Mistake | message: Str {
+  unknown_command | "The office has no form for that. Type help for a list."
+  unknown_flat    | "There's no such flat. They run from A to K."
+  unknown_species | "No such species has applied. Try moss, wisp, tank, diva or jewel."
+  house_usage     | "Say who and where, as in: house wisp B"
+  move_usage      | "Say from where to where, as in: move A C"
+  prune_usage     | "Say which flat, as in: prune E"
+}
+
+pub fn parse(line: Str) -> Command {
+  lowered = line.lower_ascii()
+  match lowered.words().list()[..] {
+    ["house" | "h", who, flat] => :order(:house(parse_species(who), parse_flat(flat)))
+    ["house" | "h", ..] => fail Mistake.house_usage
+    ["move" | "m", from, to] => :order(:move(parse_flat(from), parse_flat(to)))
+    ["move" | "m", ..] => fail Mistake.move_usage
+    ["prune" | "p", flat] => :order(:prune(parse_flat(flat)))
+    ["prune" | "p", ..] => fail Mistake.prune_usage
+    ["next" | "n"] => :next
+    ["look" | "l"] | [] => :look
+    ["quit"] => :quit
+    else => fail Mistake.unknown_command
+  }
+}
+
+fn parse_flat(word: Str) -> Flat { Flat.from_name(word) else fail Mistake.unknown_flat }
+
+// The start of a name is enough.
+fn parse_species(word: Str) -> Species {
+  Species.all.first_where(it => it.name.starts_with(word)) else fail Mistake.unknown_species
+}
+
+test parse {
+  "house diva E" => :order(:house(:diva, :e))
+  "  H  j k "    => :order(:house(:jewel, :k))
+  "move K a"     => :order(:move(:k, :a))
+  "p c"          => :order(:prune(:c))
+  "NEXT"         => :next
+  ""             => :look
+}
+
+expect parse("house frog A") fails :unknown_species
+expect parse("prune L") fails :unknown_flat
+expect parse("move A") fails :move_usage
+expect parse("next week") fails :unknown_command
