@@ -1,6 +1,7 @@
 // The report that opens each season.
 import ./building { Building, Fortune, Order }
 import ./game { Game }
+import ./letters
 import ./screen { Lines }
 import ./species { Species }
 import ./tree { Flat, Floor }
@@ -18,13 +19,10 @@ pub table rain_name(rain: Rain) -> Str {
 pub fn season_report(game: Game) -> Lines {
   season = game.season()
   title = "Year {weather.year(season)} of {weather.years}, {weather.quarter(season).title}"
-  opening = [screen.heading(title, game.flowerings.size.with_noun("flowering"))]
-  opening
-    + last_season(game)
-    + [""]
-    + picture(game)
-    + ["", books(game.building), ""]
-    + outlook(game)
+  heading = screen.heading(title, game.flowerings.size.with_noun("flowering"))
+  top = [heading] + last_season(game) + [""] + picture(game) + ["", books(game.building), ""]
+  bottom = [""] + letters.to_supplier(season) + outlook(game)
+  top + letters.post_bag(game, screen.height - top.size - bottom.size) + bottom
 }
 
 pub fn last_season(game: Game) -> Lines {

@@ -31,6 +31,8 @@ test "a season's report" {
 
     Books: 26 landed = 1 loose + 5 in tenants + 0 in frog + 20 on the ground
 
+    A, moss: "A beetle walked across us. We wish it minuted."
+
     Forecast: probably a downpour. About 3 grains, mostly on C and D.
     3 orders left: house SPECIES FLAT, move FLAT FLAT, prune FLAT. Or next, help.
     """
