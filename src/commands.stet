@@ -3,7 +3,7 @@ import ./building { Order }
 import ./species { Species }
 import ./tree { Flat }
 
-pub type Command = order(Order) | next | look | quit
+pub type Command = order(Order) | next | look | best_grain | grain(number: Int, page: Int) | quit
 
 // The messages never repeat the player's words, which could be of any length.
 pub table Mistake | message: Str {
@@ -13,6 +13,7 @@ pub table Mistake | message: Str {
   house_usage     | "Say who and where, as in: house wisp B"
   move_usage      | "Say from where to where, as in: move A C"
   prune_usage     | "Say which flat, as in: prune E"
+  grain_usage     | "Say which grain, and perhaps which page, as in: grain 12 2"
 }
 
 pub fn parse(line: Str) -> Command {
@@ -26,12 +27,18 @@ pub fn parse(line: Str) -> Command {
     ["prune" | "p", ..] => fail Mistake.prune_usage
     ["next" | "n"] => :next
     ["look" | "l"] | [] => :look
+    ["grain" | "g"] => :best_grain
+    ["grain" | "g", number] => :grain(parse_number(number), 1)
+    ["grain" | "g", number, page] => :grain(parse_number(number), parse_number(page))
+    ["grain" | "g", ..] => fail Mistake.grain_usage
     ["quit"] => :quit
     else => fail Mistake.unknown_command
   }
 }
 
 fn parse_flat(word: Str) -> Flat { Flat.from_name(word) else fail Mistake.unknown_flat }
+
+fn parse_number(word: Str) -> Int { word.to_int() else fail Mistake.grain_usage }
 
 // The start of a name is enough.
 fn parse_species(word: Str) -> Species {
@@ -43,6 +50,7 @@ test parse {
   "  H  j k "    => :order(:house(:jewel, :k))
   "move K a"     => :order(:move(:k, :a))
   "p c"          => :order(:prune(:c))
+  "grain 12 2"   => :grain(12, 2)
   "NEXT"         => :next
   ""             => :look
 }

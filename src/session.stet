@@ -1,4 +1,5 @@
 // Answers each line that the player types with one screen.
+import ./biography
 import ./building { Order }
 import ./commands { Command }
 import ./game { Game }
@@ -39,6 +40,11 @@ fn Session.obey(edit self, command: Command) -> Lines {
       @look()
     }
     :look => @look()
+    :best_grain => {
+      best = biography.most_distinguished(@game.building.ledger.grains) else return [no_dust_yet]
+      @service_record(best + 1, 1)
+    }
+    :grain(number, page) => @service_record(number, page)
     :quit => {
       @has_quit = true
       ["You hand in the keys. This decade's seed was {@game.seed}."]
@@ -54,4 +60,17 @@ fn Session.give_order(edit self, order: Order) -> Lines {
     + report.picture(@game)
     + [""]
     + report.outlook(@game)
+}
+
+const no_dust_yet = "No dust has landed yet."
+
+fn Session.service_record(self, number: Int, page: Int) -> Lines {
+  grains = @game.building.ledger.grains
+  if grains.is_empty() { return [no_dust_yet] }
+  if not (1 <= number <= grains.size) {
+    return ["The grains are numbered from 1 to {grains.size}."]
+  }
+
+  biography.page(number, grains[number - 1], @game.past_weather(), page)
+    else ["That grain's record has no such page."]
 }

@@ -30,3 +30,19 @@ test "any line at all is answered in one screen" (seed: u64, lines: List<Text>) 
   var session = Session(seed)
   for line in lines { expect screen.fits(session.answer(line)) }
 }
+
+test "any grain that has landed can be looked up" {
+  var session = Session(7)
+  expect session.answer("grain") == ["No dust has landed yet."]
+  expect session.answer("grain 1") == ["No dust has landed yet."]
+
+  for _ in 0..3 { _ = session.answer("next") }
+  expect session.answer("grain 26")[0].contains("SERVICE RECORD OF GRAIN 26 ")
+  for number in ["0", "27", "-9223372036854775808"] {
+    expect session.answer("grain {number}") == ["The grains are numbered from 1 to 26."]
+  }
+
+  for page in ["0", "2", "9223372036854775807"] {
+    expect session.answer("grain 1 {page}") == ["That grain's record has no such page."]
+  }
+}

@@ -1,0 +1,122 @@
+// A grain's service record, told from its entries in the ledger and from nothing else.
+import ./ledger { Entry, Event, Grain, Mishap }
+import ./screen { Lines }
+import ./weather { Weather }
+
+pub fn flowerings(grain: Grain) -> Size { grain.record.count(it => it.event is :flowered(_, _)) }
+fn spells_as_frog(grain: Grain) -> Size { grain.record.count(it => it.event is :swallowed(_)) }
+fn tenancies(grain: Grain) -> Size { grain.record.count(it => it.event is :absorbed(_, _)) }
+
+fn distinction(grain: Grain) -> (Int, Int, Int) {
+  (flowerings(grain), spells_as_frog(grain), tenancies(grain))
+}
+
+// Returns the position of the most distinguished grain, and of the earliest among equals.
+pub fn most_distinguished(grains: [Grain]) -> Size? {
+  claim (result is none) == grains.is_empty()
+  claim if result is some(best) {
+    best < grains.size and every grain in grains { flowerings(grain) <= flowerings(grains[best]) }
+  }
+
+  grains.find_max_by(grain => distinction(grain))
+}
+
+pub fn honors(grain: Grain) -> Text {
+  counts = "{flowerings(grain).with_noun("flowering")}, {tenancies(grain).with_noun("tenancy", "tenancies")}"
+  match spells_as_frog(grain) {
+    0 => counts
+    1 => "{counts}, once a frog"
+    2 => "{counts}, twice a frog"
+    else => "{counts}, {spells_as_frog(grain)} times a frog"
+  }
+}
+
+const date_width = 22
+
+// One line for each posting. The falls from one posting to the next are left out.
+pub fn career(grain: Grain, past: [Weather]) -> Lines {
+  var lines: Lines = [line("Long ago", "A diatom. Then lake bed, in Chad, for some 6,000 years.")]
+  for at, entry in grain.record {
+    later = grain.record[at + 1..]
+    text = match entry.event {
+      :landed(flat) =>
+        "Crossed the Atlantic in {past[entry.season].crossing_days} days. Landed on {flat.letter}."
+      :absorbed(flat, species) =>
+        "{capitalized(species.title)} in {flat.letter}{rest_of_tenancy(later)}"
+      :swallowed(_) => spell_as_frog(later)
+      else => continue
+    }
+
+    lines.push(dated(entry.season, text))
+  }
+
+  match grain.place() {
+    :ground => {
+      season = grain.record[grain.record.size - 1].season
+      lines.push(dated(season, "Reached the ground, and retired from public life."))
+    }
+    :loose(flat) => lines.push(line("At present", "Lying loose on {flat.letter}, between posts."))
+    :tenant(_, _) | :frog | :sahara => {}
+  }
+
+  lines
+}
+
+fn dated(season: Size, text: Str) -> Text {
+  line("Year {weather.year(season)}, {weather.quarter(season).title}", text)
+}
+
+fn line(when: Str, text: Str) -> Text { when.pad_end(date_width) + text }
+
+fn capitalized(title: Str) -> Text { title[..1].upper_ascii() + title[1..] }
+
+// `later` has the entries that follow the one in which the grain was absorbed.
+fn rest_of_tenancy(later: [Entry]) -> Text {
+  var moved = ""
+  for entry in later {
+    match entry.event {
+      :carried(_, to, _) => moved = ", later in {to.letter}"
+      :flowered(_, _) => return "{moved}. FLOWERED."
+      :leaked(_, _) => return "{moved}. Leaked."
+      :dropped(_, _, why) => return "{moved}. {mishap_name(why)}."
+      :swallowed(_) => return "{moved}. Eaten."
+      :landed(_) | :washed(_) | :absorbed(_, _) | :returned(_) => panic("the grain is in a tenant")
+    }
+  }
+
+  "{moved}. Still in post."
+}
+
+table mishap_name(mishap: Mishap) -> Str {
+  :pruned    => "Lost to pruning"
+  :jostled   => "Spilled in a move"
+  :evicted   => "Employer evicted"
+  :battered  => "Flushed out by a storm"
+  :torn_off  => "Employer blew away"
+  :abandoned => "Employer left"
+}
+
+fn spell_as_frog(later: [Entry]) -> Text {
+  next = later.first() else return "Currently a frog."
+  :returned(flat) = next.event else panic("the grain is in the frog")
+  "Briefly a frog. Set down upstairs, on {flat.letter}."
+}
+
+const page_height = screen.height - 4
+
+// Returns none if the record has no such page. Grains and pages are numbered from 1.
+pub fn page(number: Int, grain: Grain, past: [Weather], page_number: Int) -> Lines? {
+  lines = career(grain, past)
+  last_page = lines.size.ceil_div(page_height)
+  if not (1 <= page_number <= last_page) { return none }
+
+  heading = screen.heading("Service record of grain {number}", "page {page_number} of {last_page}")
+  shown = lines[(page_number - 1) * page_height..].first_items(page_height)
+  more: Lines = if page_number < last_page {
+    ["Type grain {number} {page_number + 1} for more."]
+  } else {
+    []
+  }
+
+  [heading, "{honors(grain)}.", ""] + shown + more
+}

@@ -1,0 +1,89 @@
+import ./ledger { Ledger }
+import ./plays { play_at_random }
+
+// A grain that lands on A, and then has one of these events in each season.
+fn grain_with(events: [Event]) -> Grain {
+  var ledger = Ledger()
+  ledger.land(:a)
+  for event in events {
+    ledger.close_season()
+    ledger.post(event, 1)
+  }
+
+  ledger.grains[0]
+}
+
+const in_the_frog: List<Event> = [:absorbed(:a, :tank), :swallowed(:a)]
+const in_a_flower: List<Event> = [:absorbed(:a, :wisp), :flowered(:a, :wisp)]
+
+test "a career is told a posting at a time" {
+  grain = grain_with([
+    :absorbed(:a, :moss),
+    :leaked(:a, :moss),
+    :absorbed(:e, :diva),
+    :flowered(:e, :diva),
+    :absorbed(:h, :tank),
+    :swallowed(:h),
+    :returned(:c),
+    :washed(:c),
+    :absorbed(:f, :moss),
+    :carried(:f, :k, :moss),
+    :dropped(:k, :moss, :pruned),
+    :washed(:k),
+  ])
+  past = weather.decade(7)
+
+  expect honors(grain) == "1 flowering, 4 tenancies, once a frog"
+  expect career(grain, past) == [
+    "Long ago              A diatom. Then lake bed, in Chad, for some 6,000 years.",
+    "Year 1, Great Rains   Crossed the Atlantic in {past[0].crossing_days} days. Landed on A.",
+    "Year 1, Late Rains    Cushion moss in A. Leaked.",
+    "Year 1, First Rains   Diva orchid in E. FLOWERED.",
+    "Year 2, Late Rains    Tank bromeliad in H. Eaten.",
+    "Year 2, Dry Season    Briefly a frog. Set down upstairs, on C.",
+    "Year 3, Late Rains    Cushion moss in F, later in K. Lost to pruning.",
+    "Year 4, Great Rains   Reached the ground, and retired from public life.",
+  ]
+}
+
+test "the most distinguished grain has the most flowerings, then frogs, then seniority" {
+  idle = grain_with([])
+  lodger = grain_with([:absorbed(:a, :moss), :leaked(:a, :moss), :absorbed(:e, :moss)])
+
+  expect most_distinguished([lodger, grain_with(in_the_frog), grain_with(in_a_flower)]) == 2
+  expect most_distinguished([lodger, grain_with(in_the_frog)]) == 1
+  expect most_distinguished([idle, lodger, lodger]) == 1
+}
+
+test "a career tells of every flower and frog, and ends where the grain is" (seed: u64, whim: u64) {
+  game = play_at_random(seed, whim, _ => {})
+  for grain in game.building.ledger.grains {
+    lines = career(grain, game.past_weather())
+    expect lines.count(it => it.ends_with("FLOWERED.")) == flowerings(grain)
+    expect lines.count(it => it.contains("a frog")) == spells_as_frog(grain)
+    expect lines.all(it => screen.fits([it]))
+
+    last = lines[lines.size - 1]
+    match grain.place() {
+      :ground => expect last.contains("Reached the ground")
+      :loose(flat) => expect last.contains("Lying loose on {flat.letter}")
+      :tenant(flat, species) => expect last.contains(capitalized(species.title))
+        and last.ends_with("in {flat.letter}. Still in post.")
+      :frog => expect last.ends_with("Currently a frog.")
+      :sahara => panic("it has landed")
+    }
+  }
+}
+
+test "a long record is split into pages that fit, with nothing left out" {
+  var events = List<Event>()
+  for _ in 0..13 { events += in_the_frog + [:returned(:a)] }
+  grain = grain_with(events)
+  past = weather.decade(7)
+  first = page(630, grain, past, 1) else panic("there are two pages")
+  second = page(630, grain, past, 2) else panic("there are two pages")
+
+  expect screen.fits(first) and screen.fits(second) and page(630, grain, past, 3) is none
+  expect first.last() == "Type grain 630 2 for more."
+  expect first[3..first.size - 1] + second[3..] == career(grain, past)
+}
