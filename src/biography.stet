@@ -99,7 +99,7 @@ table mishap_name(mishap: Mishap) -> Str {
 fn spell_as_frog(later: [Entry]) -> Text {
   next = later.first() else return "Currently a frog."
   :returned(flat) = next.event else panic("the grain is in the frog")
-  "Briefly a frog. Set down upstairs, on {flat.letter}."
+  "Briefly a frog. Set down in the crown, on {flat.letter}."
 }
 
 const page_height = screen.height - 4
@@ -119,4 +119,47 @@ pub fn page(number: Int, grain: Grain, past: [Weather], page_number: Int) -> Lin
   }
 
   [heading, "{honors(grain)}.", ""] + shown + more
+}
+
+// The career in a few words for each posting, under the year in which the posting began. If even
+// that needs more than `room` lines, it leaves out the middle, and says so.
+pub fn summary(grain: Grain, room: Int) -> Lines {
+  require room >= 3
+  claim result.size <= room
+
+  var lines: Lines = ["Long ago  lake bed"]
+  for year, postings in years_of_service(grain) {
+    lines += screen.paragraph(postings.join(", "), "Year {year}".pad_end(10))
+  }
+
+  if lines.size <= room { return lines }
+  kept = (room - 1) / 2
+  lines[..kept] + ["...       (and so on: see the full record)"] + lines[lines.size - kept..]
+}
+
+fn years_of_service(grain: Grain) -> Map<Int, List<Text>> {
+  var years = Map<Int, List<Text>>()
+  for at, entry in grain.record {
+    posting = in_brief(entry.event, grain.record[at + 1..]) else continue
+    years.get_or_insert(weather.year(entry.season), []).push(posting)
+  }
+
+  last = grain.record[grain.record.size - 1]
+  if grain.place() == :ground {
+    years.get_or_insert(weather.year(last.season), []).push("the ground")
+  }
+
+  years
+}
+
+fn in_brief(event: Event, later: [Entry]) -> Text? {
+  match event {
+    :landed(_) => "Atlantic crossing"
+    :absorbed(_, species) => {
+      ending = later.first_where(it => it.event is not :carried(_, _, _))?.event
+      if ending is some(:flowered(_, _)) { "{species.name} (flowered)" } else { "{species.name}" }
+    }
+    :swallowed(_) => if later.is_empty() { "currently a frog" } else { "briefly a frog" }
+    else => none
+  }
 }

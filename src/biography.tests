@@ -40,10 +40,19 @@ test "a career is told a posting at a time" {
     "Year 1, Late Rains    Cushion moss in A. Leaked.",
     "Year 1, First Rains   Diva orchid in E. FLOWERED.",
     "Year 2, Late Rains    Tank bromeliad in H. Eaten.",
-    "Year 2, Dry Season    Briefly a frog. Set down upstairs, on C.",
+    "Year 2, Dry Season    Briefly a frog. Set down in the crown, on C.",
     "Year 3, Late Rains    Cushion moss in F, later in K. Lost to pruning.",
     "Year 4, Great Rains   Reached the ground, and retired from public life.",
   ]
+  expect summary(grain, 5) == [
+    "Long ago  lake bed",
+    "Year 1    Atlantic crossing, moss, diva (flowered)",
+    "Year 2    tank, briefly a frog",
+    "Year 3    moss",
+    "Year 4    the ground",
+  ]
+  expect summary(grain, 4)
+    == ["Long ago  lake bed", "...       (and so on: see the full record)", "Year 4    the ground"]
 }
 
 test "the most distinguished grain has the most flowerings, then frogs, then seniority" {

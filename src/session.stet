@@ -1,6 +1,7 @@
 // Answers each line that the player types with one screen.
 import ./biography
 import ./building { Order }
+import ./closing
 import ./commands { Command }
 import ./game { Game }
 import ./report
@@ -11,11 +12,7 @@ pub type Session { game: Game, pub readonly has_quit: Bool = false }
 pub fn Session.new(seed: u64) -> Session { Session { game: Game(seed) } }
 
 pub fn Session.look(self) -> Lines {
-  if @game.is_over() {
-    return ["The decade is over: {@game.flowerings.size.with_noun("flowering")}."]
-  }
-
-  report.season_report(@game)
+  if @game.is_over() { closing.final_report(@game) } else { report.season_report(@game) }
 }
 
 pub fn Session.answer(edit self, line: Str) -> Lines {

@@ -1,0 +1,56 @@
+// The report that ends the decade.
+import ./biography
+import ./game { Game }
+import ./report
+import ./rival
+import ./screen { Lines }
+import ./species { Species }
+
+pub fn final_report(game: Game) -> Lines {
+  count = game.flowerings.size
+  par = rival.play(game.seed).flowerings.size
+  comparison = "The fig next door, run by the manual in the same weather, had {par}."
+  top: Lines = [
+    screen.heading("Ten years' accounts, seed {game.seed}", count.with_noun("flowering")),
+    by_species(game),
+    comparison,
+    verdict(count, par),
+    report.books(game.building),
+    "",
+  ]
+  bottom: Lines = ["", "Type grain for its full record, or quit."]
+  top + roll_of_honor(game, screen.height - top.size - bottom.size) + bottom
+}
+
+fn by_species(game: Game) -> Text {
+  counts = Species.all.filter(species => species.bloom() is not none).map(species => {
+    "{species.name} {game.flowerings.count(it => it == species)}"
+  })
+
+  "Flowerings: {counts.join(", ")}. The moss abstained."
+}
+
+fn verdict(count: Size, par: Size) -> Str {
+  if count * 4 > par * 5 {
+    "The tenants have no complaints, and have written to say how odd it feels."
+  } else if count > par {
+    "The tenants concede that it could have been worse. The fig is not speaking."
+  } else if count * 4 >= par * 3 {
+    "The tenants describe your administration as damp but adequate."
+  } else if count * 3 >= par {
+    "The tenants have been seen viewing flats in the fig."
+  } else {
+    "The ground thanks you for your many generous donations."
+  }
+}
+
+fn roll_of_honor(game: Game, room: Int) -> Lines {
+  grains = game.building.ledger.grains
+  best = biography.most_distinguished(grains) else panic("dust lands in every Great Rains")
+  opening: Lines = [
+    screen.heading("Your most distinguished grain", "no. {best + 1}"),
+    "{biography.honors(grains[best])}.",
+  ]
+
+  opening + biography.summary(grains[best], room - opening.size)
+}
