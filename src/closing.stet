@@ -18,7 +18,7 @@ pub fn final_report(game: Game) -> Lines {
     report.books(game.building),
     "",
   ]
-  bottom: Lines = ["", "Type grain for its full record, or quit."]
+  bottom: Lines = ["", "Type grain for its full record, retry for the same weather again, or quit."]
   top + roll_of_honor(game, screen.height - top.size - bottom.size) + bottom
 }
 

@@ -3,7 +3,15 @@ import ./building { Order }
 import ./species { Species }
 import ./tree { Flat }
 
-pub type Command = order(Order) | next | look | best_grain | grain(number: Int, page: Int) | quit
+pub type Command =
+  | order(Order)
+  | undo
+  | next
+  | look
+  | best_grain
+  | grain(number: Int, page: Int)
+  | retry
+  | quit
 
 // The messages never repeat the player's words, which could be of any length.
 pub table Mistake | message: Str {
@@ -25,12 +33,15 @@ pub fn parse(line: Str) -> Command {
     ["move" | "m", ..] => fail Mistake.move_usage
     ["prune" | "p", flat] => :order(:prune(parse_flat(flat)))
     ["prune" | "p", ..] => fail Mistake.prune_usage
+    ["undo" | "u"] => :undo
     ["next" | "n"] => :next
     ["look" | "l"] | [] => :look
     ["grain" | "g"] => :best_grain
     ["grain" | "g", number] => :grain(parse_number(number), 1)
     ["grain" | "g", number, page] => :grain(parse_number(number), parse_number(page))
     ["grain" | "g", ..] => fail Mistake.grain_usage
+    // These two throw a decade away, so a slip of one letter mustn't reach them.
+    ["retry"] => :retry
     ["quit"] => :quit
     else => fail Mistake.unknown_command
   }

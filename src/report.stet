@@ -103,7 +103,7 @@ pub fn books(building: Building) -> Text {
 pub fn outlook(game: Game) -> Lines {
   forecast = game.forecast() else return []
   advice = if game.orders_left == 0 {
-    "No orders left. Type next to let the season pass."
+    "No orders left. Type next to let the season pass, or undo."
   } else {
     "{game.orders_left.with_noun("order")} left: house SPECIES FLAT, move FLAT FLAT, prune FLAT."
       + " Or next, help."

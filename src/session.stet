@@ -7,7 +7,18 @@ import ./game { Game }
 import ./report
 import ./screen { Lines }
 
-pub type Session { game: Game, pub readonly has_quit: Bool = false }
+pub type Session {
+  game: Game,
+  before_orders: List<Game> = [],  // the game as it was before each of this season's orders
+  pub readonly has_quit: Bool = false,
+}
+  // Undo never goes back to before a season whose weather has been seen.
+  claim every earlier in @before_orders {
+    earlier.seed == @game.seed and earlier.season() == @game.season()
+  }
+
+  // Nothing that's typed changes the seed, and a retry keeps it too.
+  claim every method { @game.seed == old @game.seed }
 
 pub fn Session.new(seed: u64) -> Session { Session { game: Game(seed) } }
 
@@ -23,8 +34,8 @@ pub fn Session.answer(edit self, line: Str) -> Lines {
       building.Refusal(:already_there(species, flat)) => [
         "There's already a {species.title} in {flat.letter}.",
       ]
-      game.Refusal(:out_of_orders) => ["You've given this season's orders. Type next."]
-      game.Refusal(:term_is_over) => ["Your ten years are up."]
+      game.Refusal(:out_of_orders) => ["You've given this season's orders. Type next, or undo."]
+      game.Refusal(:term_is_over) => ["Your ten years are up. Type retry to have them again."]
     }
   }
 }
@@ -32,8 +43,13 @@ pub fn Session.answer(edit self, line: Str) -> Lines {
 fn Session.obey(edit self, command: Command) -> Lines {
   match command {
     :order(order) => @give_order(order)
+    :undo => {
+      @game = @before_orders.pop() else return ["There's no order to withdraw this season."]
+      @with_tree(["The order is withdrawn. It is agreed that it never happened."])
+    }
     :next => {
       @game.pass_season()
+      @before_orders.clear()
       @look()
     }
     :look => @look()
@@ -42,6 +58,10 @@ fn Session.obey(edit self, command: Command) -> Lines {
       @service_record(best + 1, 1)
     }
     :grain(number, page) => @service_record(number, page)
+    :retry => {
+      self = Session(@game.seed)
+      @look()
+    }
     :quit => {
       @has_quit = true
       ["You hand in the keys. This decade's seed was {@game.seed}."]
@@ -52,11 +72,12 @@ fn Session.obey(edit self, command: Command) -> Lines {
 fn Session.give_order(edit self, order: Order) -> Lines {
   earlier = copy @game
   @game.give_order(order)
-  report.receipt(earlier.building, order)
-    + [""]
-    + report.picture(@game)
-    + [""]
-    + report.outlook(@game)
+  @before_orders.push(earlier)
+  @with_tree(report.receipt(earlier.building, order))
+}
+
+fn Session.with_tree(self, notice: Lines) -> Lines {
+  notice + [""] + report.picture(@game) + [""] + report.outlook(@game)
 }
 
 const no_dust_yet = "No dust has landed yet."

@@ -10,7 +10,7 @@ test "an order is acknowledged, and the tree is drawn again" {
     and reply[reply.size - 1].starts_with("2 orders left")
   expect session.answer("move E H")[0] == "The diva goes from E to H. The tank goes from H to E."
   expect session.answer("prune H")[0] == "The diva in H is cut back, and drops 0 grains."
-  expect session.answer("prune E") == ["You've given this season's orders. Type next."]
+  expect session.answer("prune E") == ["You've given this season's orders. Type next, or undo."]
 }
 
 test "a mistake is explained, and costs nothing" {
@@ -45,4 +45,37 @@ test "any grain that has landed can be looked up" {
   for page in ["0", "2", "9223372036854775807"] {
     expect session.answer("grain 1 {page}") == ["That grain's record has no such page."]
   }
+}
+
+test "this season's orders can be withdrawn, but not last season's" {
+  var session = Session(7)
+  for line in ["house wisp C", "next"] { _ = session.answer(line) }
+  at_the_start = copy session.game
+  for line in ["prune A", "prune K", "move A D", "house tank C"] { _ = session.answer(line) }
+  for _ in 0..3 {
+    expect session.answer("undo")[0].starts_with("The order is withdrawn.")
+  }
+
+  expect session.answer("undo") == ["There's no order to withdraw this season."]
+  expect session.game == at_the_start
+}
+
+test "a retry starts the same decade again, whether or not it had ended" {
+  var session = Session(7)
+  for _ in 0..each(3, 40) {
+    for line in ["house wisp C", "next"] { _ = session.answer(line) }
+  }
+
+  expect session.answer("retry") == Session(7).look()
+  expect session.game == Game(7)
+}
+
+test "once the decade is over, only its records can be read" {
+  var session = Session(7)
+  for _ in 0..40 { _ = session.answer("next") }
+
+  expect session.answer(each("next", "house wisp C"))
+    == ["Your ten years are up. Type retry to have them again."]
+  expect session.answer("look")[0].contains("TEN YEARS' ACCOUNTS, SEED 7")
+  expect session.answer("grain")[0].contains("SERVICE RECORD")
 }
