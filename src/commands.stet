@@ -10,6 +10,9 @@ pub type Command =
   | look
   | best_grain
   | grain(number: Int, page: Int)
+  | help
+  | rules
+  | species
   | retry
   | quit
 
@@ -27,6 +30,7 @@ pub table Mistake | message: Str {
 pub fn parse(line: Str) -> Command {
   lowered = line.lower_ascii()
   match lowered.words().list()[..] {
+    ["help" | "h" | "?"] => :help
     ["house" | "h", who, flat] => :order(:house(parse_species(who), parse_flat(flat)))
     ["house" | "h", ..] => fail Mistake.house_usage
     ["move" | "m", from, to] => :order(:move(parse_flat(from), parse_flat(to)))
@@ -40,6 +44,8 @@ pub fn parse(line: Str) -> Command {
     ["grain" | "g", number] => :grain(parse_number(number), 1)
     ["grain" | "g", number, page] => :grain(parse_number(number), parse_number(page))
     ["grain" | "g", ..] => fail Mistake.grain_usage
+    ["rules" | "r"] => :rules
+    ["species" | "s"] => :species
     // These two throw a decade away, so a slip of one letter mustn't reach them.
     ["retry"] => :retry
     ["quit"] => :quit
@@ -62,6 +68,7 @@ test parse {
   "move K a"     => :order(:move(:k, :a))
   "p c"          => :order(:prune(:c))
   "grain 12 2"   => :grain(12, 2)
+  "h"            => :help
   "NEXT"         => :next
   ""             => :look
 }

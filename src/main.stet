@@ -21,7 +21,7 @@ fn main() -> u8 {
   options = cli.read<Options>("epiphytes") catch e { return cli.report(e) }
   var playing = Session(options.seed else u64(Random.below(chosen_seeds)))
   var input = io.stdin()
-  show(playing.look())
+  show(playing.notice())
   while not playing.has_quit {
     line = input.read_line() else break
     show(playing.answer(line.utf8_lossy()))

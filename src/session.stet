@@ -4,6 +4,7 @@ import ./building { Order }
 import ./closing
 import ./commands { Command }
 import ./game { Game }
+import ./handbook
 import ./report
 import ./screen { Lines }
 
@@ -22,7 +23,9 @@ pub type Session {
 
 pub fn Session.new(seed: u64) -> Session { Session { game: Game(seed) } }
 
-pub fn Session.look(self) -> Lines {
+pub fn Session.notice(self) -> Lines { handbook.notice(@game.seed) }
+
+fn Session.look(self) -> Lines {
   if @game.is_over() { closing.final_report(@game) } else { report.season_report(@game) }
 }
 
@@ -58,6 +61,9 @@ fn Session.obey(edit self, command: Command) -> Lines {
       @service_record(best + 1, 1)
     }
     :grain(number, page) => @service_record(number, page)
+    :help => @notice()
+    :rules => handbook.rules()
+    :species => handbook.applicants()
     :retry => {
       self = Session(@game.seed)
       @look()
@@ -76,8 +82,8 @@ fn Session.give_order(edit self, order: Order) -> Lines {
   @with_tree(report.receipt(earlier.building, order))
 }
 
-fn Session.with_tree(self, notice: Lines) -> Lines {
-  notice + [""] + report.picture(@game) + [""] + report.outlook(@game)
+fn Session.with_tree(self, message: Lines) -> Lines {
+  message + [""] + report.picture(@game) + [""] + report.outlook(@game)
 }
 
 const no_dust_yet = "No dust has landed yet."

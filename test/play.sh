@@ -16,6 +16,8 @@ await() {
   exit 1
 }
 
+await 'Press Enter'
+echo >&3
 await '3 orders left'
 echo 'house wisp C' >&3
 await '2 orders left'
