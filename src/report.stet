@@ -35,12 +35,16 @@ fn last_season(game: Game) -> Lines {
   var text = "Last season: {rain_name(sky.rain)}"
   if sky.rain != sky.forecast.rain { text += " (not {rain_name(sky.forecast.rain)})" }
   text += ". {sky.dust.size.with_noun("grain")} landed, {lost} reached the ground."
+
+  var fortunes = List<Text>()
   for fortune in Fortune.all {
     flats = game.incidents.filter(it => it.fortune == fortune).map(it => it.flat.letter)
-    if not flats.is_empty() { text += " {fortune_name(fortune)}: {flats.join(" ")}." }
+    if not flats.is_empty() { fortunes.push("{fortune_name(fortune)}: {flats.join(" ")}.") }
   }
 
-  screen.paragraph(text)
+  var lines = screen.paragraph(text)
+  if not fortunes.is_empty() { lines += screen.paragraph(fortunes.join(" ")) }
+  lines
 }
 
 table fortune_name(fortune: Fortune) -> Str {

@@ -57,3 +57,15 @@ test "the picture marks who has flowered, who is overgrown and who is leaving" (
     }
   })
 }
+
+test "a storm's damage is listed on a line of its own" {
+  var game = Game(7)
+  game.give_order(:house(:wisp, :c))
+  for _ in 0..4 { game.pass_season() }
+  lost_before = game.building.ledger.books().on_ground
+  game.pass_season()
+  lost = game.building.ledger.books().on_ground - lost_before
+
+  expect last_season(game)
+    == ["Last season: a storm. 11 grains landed, {lost} reached the ground.", "Flushed: C."]
+}
