@@ -47,7 +47,16 @@ pub fn Building.is_shaded(self, flat: Flat) -> Bool {
   flat.above().any(upper => @tenant(upper) is some(tenant) and tenant.is_overgrown())
 }
 
+pub spec fn Building.makes_sense(self, order: Order) -> Bool {
+  match order {
+    :house(species, flat) => @tenants.get(flat)?.species != species
+    :move(from, to) => @tenants.has(from) and from != to
+    :prune(flat) => @tenants.has(flat)
+  }
+}
+
 pub fn Building.carry_out(edit self, order: Order) {
+  claim succeeds == (old self).makes_sense(order)
   claim if fails { identical(self, old self) }
 
   // An order neither makes nor loses a grain, and takes no time.

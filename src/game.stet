@@ -45,6 +45,8 @@ pub fn Game.forecast(self) -> Forecast? { @decade.get(@season())?.forecast }
 pub fn Game.past_weather(self) -> [Weather] { @decade[..@season()] }
 
 pub fn Game.give_order(edit self, order: Order) {
+  claim succeeds
+    == (not (old self).is_over() and old @orders_left > 0 and (old @building).makes_sense(order))
   claim if fails { identical(self, old self) } else { @orders_left == old @orders_left - 1 }
   claim @seed == old @seed
 

@@ -59,3 +59,19 @@ test "every flowering that's counted was paid for in grains" (seed: u64, whim: u
 
   expect not finished.flowerings.has(:moss)
 }
+
+test "the rain that's reported is the rain that fell on the grains" (seed: u64, whim: u64) {
+  finished = play_at_random(seed, whim, _ => {})
+  for grain in finished.building.ledger.grains {
+    for at, entry in grain.record {
+      rain = finished.past_weather()[entry.season].rain
+      match entry.event {
+        :washed(_) => expect rain != :drought
+        :leaked(_, _) | :swallowed(_) => expect rain is :showers | :downpour
+        :dropped(_, _, :battered | :torn_off) => expect rain == :storm
+        :landed(_) if rain != :drought => expect grain.record[at + 1].season == entry.season
+        else => {}
+      }
+    }
+  }
+}

@@ -1,0 +1,30 @@
+#!/bin/sh
+# Plays a whole decade with the built program, $PROGRAM, and checks what it prints.
+set -e
+
+orders() {
+  printf 'look\nh w b\nh w c\nh w d\nn\nh d f\nh d g\nh t i\nn\nh t j\nh j k\nn\n'
+  for season in $(seq 37); do printf 'prune e\nmove j i\nnext\n'; done
+}
+
+{ orders; echo grain; } | "$PROGRAM" 3 > first
+grep -q "TEN YEARS' ACCOUNTS, SEED 3" first
+grep -q 'Crossed the Atlantic' first
+
+# Each of the 40 seasons and the final report prints books that balance, and no line is too wide.
+awk '
+  length > 80 { bad = 1 }
+  /^Books:/ { books++; if ($2 != $5 + $8 + $12 + $16) bad = 1 }
+  END { exit bad || books != 41 }
+' first
+
+# An idle superintendent is given the same forecasts, rain and dust.
+weather() { sed -n -e '/^Last season/s/ landed.*//p' -e '/^Forecast/p' "$1" | uniq; }
+{ echo look; yes next | head -n 40; } | "$PROGRAM" 3 > idle
+weather first > first.weather
+weather idle | diff - first.weather
+
+# A line of ten megabytes is just another mistake.
+{ head -c 10000000 /dev/zero | tr '\0' x; printf '\nquit\n'; } | "$PROGRAM" 3 > long
+grep -q 'no form for that' long
+grep -q 'seed was 3' long
