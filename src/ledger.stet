@@ -148,8 +148,6 @@ pub fn Ledger.post_both(edit self, first: Event, second: Event) {
   }
 
   for at in 0..@grains.size {
-    invariant @grains.size == old @grains.size
-    invariant every later in at..@grains.size { @grains[later] == (old @grains)[later] }
     invariant every place: Place {
       @count(place)
         == (old self).count(place)
