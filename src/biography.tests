@@ -96,3 +96,8 @@ test "a long record is split into pages that fit, with nothing left out" {
   expect first.last() == "Type grain 630 2 for more."
   expect first[3..first.size - 1] + second[3..] == career(grain, past)
 }
+
+test "a grain that ends the decade in the frog is still a frog" {
+  expect summary(grain_with(in_the_frog), 3)
+    == ["Long ago  lake bed", "Year 1    Atlantic crossing, tank, currently a frog"]
+}

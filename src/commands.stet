@@ -77,3 +77,6 @@ expect parse("house frog A") fails :unknown_species
 expect parse("prune L") fails :unknown_flat
 expect parse("move A") fails :move_usage
 expect parse("next week") fails :unknown_command
+expect parse("prune") fails :prune_usage
+expect parse("grain of truth") fails :grain_usage
+expect parse("grain 1 2 3") fails :grain_usage

@@ -174,6 +174,9 @@ pub data Books { landed: Size, loose: Size, in_tenants: Size, in_frog: Size, on_
 
 pub fn Ledger.books(self) -> Books {
   claim result.landed == result.loose + result.in_tenants + result.in_frog + result.on_ground
+  claim result.landed == @grains.size
+  claim result.loose == @grains.count(grain => grain.place() is :loose(_))
+  claim result.in_frog == @count(:frog) and result.on_ground == @count(:ground)
 
   Books {
     landed: @grains.size,
