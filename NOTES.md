@@ -16,3 +16,22 @@
 4. The same seed gives me the same dust, rain and forecasts, whatever I decide.
 5. An order that's refused changes nothing and costs me nothing.
 6. Every report fits one screen.
+
+## Other rules that a player would notice
+The game's own `help`, `rules` and `species` pages (src/handbook.stet) give the rest.
+- The tree starts with moss in A, a diva in E and a tank in H. New tenants are free, and bring no grains.
+- Orders that aren't used don't carry over to the next season.
+- Housing a species where it already lives is refused.
+- A tenant that's evicted or starved out leaves its grains loose in its flat.
+- The half that a moved tenant spills is rounded up. A leak's third is rounded down.
+- Moving a tenant resets neither its growth nor its hunger. Pruning resets only its growth.
+- A tenant is marked `!` after four seasons without a meal, two before it leaves.
+- Overgrown moss is torn off like anything else, and then gives no shelter in that storm.
+- When only some of the grains in a place move, those that landed first go first.
+- The dust forecast is 60% to 150% of the truth. The windward side that it names is always right.
+- The final verdict compares you with "the fig next door": the same tree and weather, with wisps in
+  the crown, divas in the middle and jewels below, pruned when overgrown.
+- A service record lists postings, and leaves out the falls between them. If the final report's
+  summary is too long for the screen it omits the middle, and says so. `grain` pages through it all.
+- A season's report prints at most three letters, the most urgent first.
+- The game ends at `quit` or at the end of its input, and exits with 0. A bad seed exits with 2.

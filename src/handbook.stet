@@ -48,7 +48,7 @@ pub fn rules() -> Lines {
     "each season, in order",
     """
       1. DUST lands on the crown. Most comes in the Great Rains, and the windward side
-         changes by the year. Rain forecasts are right 7 times in 10, else a step out.
+         holds for a year. Rain forecasts are right 7 times in 10, else a step out.
       2. RAIN. Each tenant feeds on what's loose in its flat, up to its appetite.
            drought   Nothing washes down. Only bromeliads can feed.
            showers   Leftovers drop one floor, and lie there until next season.
