@@ -1,5 +1,7 @@
-import ./ledger { Place }
-import ./plays { play_at_random }
+import ./building { Fortune }
+import ./ledger { Event, Mishap, Place }
+import ./model { Lodger, Model, Spot }
+import ./plays { play_at_random, play_both }
 import ./tree { Flat }
 
 test "three orders are carried out in a season, and a refused one doesn't count" {
@@ -74,4 +76,55 @@ test "the rain that's reported is the rain that fell on the grains" (seed: u64, 
       }
     }
   }
+}
+
+fn expect_same_tenants(game: Game, model: Model) {
+  for flat in Flat.all {
+    expect game.building.tenant(flat).map(it => Lodger {
+      species: it.species,
+      meals: it.growth,
+      fasts: it.seasons_unfed,
+      is_in_flower: it.has_just_flowered,
+    }) == model.lodgers.get(flat)
+  }
+
+  for fortune in Fortune.all {
+    expect game.incidents.filter(it => it.fortune == fortune)
+      == model.incidents.filter(it => it.fortune == fortune)
+  }
+
+  expect game.flowerings == model.flowerings and game.orders_left == 3 - model.orders_given
+}
+
+// Returns every event in the decade's records.
+fn compare_with_model(seed: u64, whim: u64) -> List<Event> {
+  (game, model) = play_both(seed, whim, (game, model) => expect_same_tenants(game, model))
+  grains = game.building.ledger.grains
+  expect grains.size == model.specks.size
+  for at, speck in model.specks {
+    expect grains[at].record == speck.diary
+    expect grains[at].place() == match speck.spot {
+      :loose(flat) => Place.loose(flat)
+      :held(flat) => :tenant(flat, model.lodgers[flat].species)
+      :frog => :frog
+      :ground => :ground
+    }
+  }
+
+  grains.flat_map(grain => grain.record.map(entry => entry.event))
+}
+
+test "every tenant and every entry agrees with the plain model" (seed: u64, whim: u64) {
+  _ = compare_with_model(seed, whim)
+}
+
+test "the plain model is tried on every mishap, and on moves and frogs" {
+  var events = List<Event>()
+  for seed in 0..30 { events += compare_with_model(u64(seed), u64(seed)) }
+
+  for mishap in Mishap.all {
+    expect events.any(it => it is :dropped(_, _, why) and why == mishap)
+  }
+
+  expect events.any(it => it is :carried(_, _, _)) and events.any(it => it is :returned(_))
 }

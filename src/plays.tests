@@ -2,8 +2,10 @@
 import random { Rng }
 import ./building { Order }
 import ./game { Game }
+import ./model { Model }
 import ./species { Species }
 import ./tree { Flat }
+import ./weather
 
 // Any order at all, including one that will be refused.
 pub fn random_order(edit rng: Rng) -> Order {
@@ -29,4 +31,41 @@ pub fn play_at_random(seed: u64, whim: u64, inspect: fn(Game)) -> Game {
   }
 
   playing
+}
+
+// The orders to try in each season. The first year fills the tree. After that, some superintendents
+// meddle all the time, and others leave the tenants to grow old.
+pub fn random_plan(whim: u64) -> List<List<Order>> {
+  var rng = random.new(whim), plan = List<List<Order>>()
+  patience = rng.between(1, 4)
+  for season in 0..weather.seasons {
+    tries = if season < 4 { 4 } else if rng.below(patience) == 0 { rng.below(5) } else { 0 }
+    plan.push(List.filled_by(tries, _ => random_order(edit rng)))
+  }
+
+  plan
+}
+
+// Plays the game and the model side by side, and shows both to `inspect` after every order and
+// every season.
+pub fn play_both(seed: u64, whim: u64, inspect: fn(Game, Model)) -> (Game, Model) {
+  var playing = Game(seed), model = Model()
+  skies = weather.decade(seed)
+  for season, orders in random_plan(whim) {
+    for order in orders {
+      if model.obey(order) {
+        expect playing.give_order(order) succeeds
+      } else {
+        expect playing.give_order(order) fails _
+      }
+
+      inspect(playing, model)
+    }
+
+    playing.pass_season()
+    model.pass_season(skies[season])
+    inspect(playing, model)
+  }
+
+  (playing, model)
 }
