@@ -1,5 +1,6 @@
+import ./chronicle { Chronicle, unwrapped }
 import ./ledger { Ledger }
-import ./plays { play_at_random }
+import ./plays { play_at_random, play_both }
 
 // A grain that lands on A, and then has one of these events in each season.
 fn grain_with(events: [Event]) -> Grain {
@@ -100,4 +101,25 @@ test "a long record is split into pages that fit, with nothing left out" {
 test "a grain that ends the decade in the frog is still a frog" {
   expect summary(grain_with(in_the_frog), 3)
     == ["Long ago  lake bed", "Year 1    Atlantic crossing, tank, currently a frog"]
+}
+
+fn compare_with_chronicle(seed: u64, whim: u64) {
+  (game, model) = play_both(seed, whim, (_, _) => {})
+  skies = weather.decade(seed)
+  for at, grain in game.building.ledger.grains {
+    told = Chronicle(model.specks[at], skies)
+    expect career(grain, game.past_weather()) == told.career
+    expect "{honors(grain)}." == told.honors()
+    expect unwrapped(summary(grain, 99)) == told.summary()
+  }
+}
+
+test "every word of a record is what happened to that grain in the model" (seed: u64, whim: u64) {
+  compare_with_chronicle(seed, whim)
+}
+
+// game.tests shows that these decades have every kind of mishap.
+test "every mishap is told as what it was" {
+  seed = u64(each(0..30))
+  compare_with_chronicle(seed, seed)
 }

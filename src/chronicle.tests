@@ -1,0 +1,110 @@
+// What a grain's service record ought to say, written down as things happen to a grain of the
+// model. It shares no wording or arithmetic with biography.stet.
+import ./model { Model, Speck }
+import ./species { Species }
+import ./weather { Weather }
+
+pub data Chronicle {
+  career: List<Text> = [
+    "Long ago              A diatom. Then lake bed, in Chad, for some 6,000 years.",
+  ],
+  postings: List<(Int, Text)> = [],  // in brief, each with the year in which it began
+  flowerings: Int = 0,
+  frogs: Int = 0,
+  tenancies: Int = 0,
+}
+
+table employer(species: Species) -> Str {
+  :moss  => "Cushion moss"
+  :wisp  => "Wisp bromeliad"
+  :tank  => "Tank bromeliad"
+  :diva  => "Diva orchid"
+  :jewel => "Jewel orchid"
+}
+
+pub fn date(season: Size) -> Text {
+  "Year {season / 4 + 1}, {["Great Rains", "Late Rains", "Dry Season", "First Rains"][season % 4]}"
+}
+
+fn Chronicle.begin(edit self, season: Size, text: Str, in_brief: Str) {
+  @career.push(date(season).pad_end(22) + text)
+  @postings.push((season / 4 + 1, in_brief))
+}
+
+fn Chronicle.finish(edit self, ending: Str) { @career[@career.size - 1] += ending }
+
+pub fn Chronicle.new(speck: Speck, skies: [Weather]) -> Chronicle {
+  var told = Chronicle {}, moved = ""
+  for entry in speck.diary {
+    season = entry.season
+    match entry.event {
+      :landed(flat) => {
+        days = skies[season].crossing_days
+        crossing = "Crossed the Atlantic in {days} days. Landed on {flat.name.upper_ascii()}."
+        told.begin(season, crossing, "Atlantic crossing")
+      }
+      :washed(_) => {}
+      :absorbed(flat, species) => {
+        told.begin(season, "{employer(species)} in {flat.name.upper_ascii()}", species.name)
+        told.tenancies += 1
+        moved = ""
+      }
+      :carried(_, to, _) => moved = ", later in {to.name.upper_ascii()}"
+      :leaked(_, _) => told.finish("{moved}. Leaked.")
+      :flowered(_, _) => {
+        told.finish("{moved}. FLOWERED.")
+        told.postings[told.postings.size - 1].1 += " (flowered)"
+        told.flowerings += 1
+      }
+      :dropped(_, _, :pruned) => told.finish("{moved}. Lost to pruning.")
+      :dropped(_, _, :jostled) => told.finish("{moved}. Spilled in a move.")
+      :dropped(_, _, :evicted) => told.finish("{moved}. Employer evicted.")
+      :dropped(_, _, :battered) => told.finish("{moved}. Flushed out by a storm.")
+      :dropped(_, _, :torn_off) => told.finish("{moved}. Employer blew away.")
+      :dropped(_, _, :abandoned) => told.finish("{moved}. Employer left.")
+      :swallowed(_) => {
+        told.finish("{moved}. Eaten.")
+        told.begin(season, "", "currently a frog")
+        told.frogs += 1
+      }
+      :returned(flat) => {
+        told.finish("Briefly a frog. Set down in the crown, on {flat.name.upper_ascii()}.")
+        told.postings[told.postings.size - 1].1 = "briefly a frog"
+      }
+    }
+  }
+
+  match speck.spot {
+    :held(_) => told.finish("{moved}. Still in post.")
+    :frog => told.finish("Currently a frog.")
+    :loose(flat) => told.career.push(
+      "At present            Lying loose on {flat.name.upper_ascii()}, between posts."
+    )
+    :ground => {
+      season = speck.diary[speck.diary.size - 1].season
+      told.begin(season, "Reached the ground, and retired from public life.", "the ground")
+    }
+  }
+
+  told
+}
+
+pub fn Chronicle.honors(self) -> Text {
+  flowerings = if @flowerings == 1 { "1 flowering" } else { "{@flowerings} flowerings" }
+  tenancies = if @tenancies == 1 { "1 tenancy" } else { "{@tenancies} tenancies" }
+  frogs = ["", ", once a frog", ", twice a frog"].get(@frogs) else ", {@frogs} times a frog"
+  "{flowerings}, {tenancies}{frogs}."
+}
+
+// The words of the final report's summary, however they're wrapped.
+pub fn Chronicle.summary(self) -> Text {
+  var text = "Long ago lake bed", latest = 0
+  for (year, posting) in @postings {
+    text += if year == latest { ", {posting}" } else { " Year {year} {posting}" }
+    latest = year
+  }
+
+  text
+}
+
+pub fn unwrapped(lines: [Text]) -> Text { lines.join(" ").words().list().join(" ") }
