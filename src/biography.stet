@@ -11,11 +11,27 @@ fn distinction(grain: Grain) -> (Int, Int, Int) {
   (flowerings(grain), spells_as_frog(grain), tenancies(grain))
 }
 
+// Flowerings come first. Ties go to more spells as a frog, and then to more tenancies.
+pub spec fn outranks(one: Grain, other: Grain) -> Bool {
+  if flowerings(one) != flowerings(other) { return flowerings(one) > flowerings(other) }
+  if spells_as_frog(one) != spells_as_frog(other) {
+    return spells_as_frog(one) > spells_as_frog(other)
+  }
+
+  tenancies(one) > tenancies(other)
+}
+
 // Returns the position of the most distinguished grain, and of the earliest among equals.
 pub fn most_distinguished(grains: [Grain]) -> Size? {
   claim (result is none) == grains.is_empty()
   claim if result is some(best) {
     best < grains.size and every grain in grains { flowerings(grain) <= flowerings(grains[best]) }
+  }
+
+  claim if result is some(best) {
+    every at, grain in grains {
+      if at < best { outranks(grains[best], grain) } else { not outranks(grain, grains[best]) }
+    }
   }
 
   grains.find_max_by(grain => distinction(grain))

@@ -108,3 +108,15 @@ pub fn Chronicle.summary(self) -> Text {
 }
 
 pub fn unwrapped(lines: [Text]) -> Text { lines.join(" ").words().list().join(" ") }
+
+// Returns the number of the most distinguished grain, by the rule in NOTES.md.
+pub fn best_number(model: Model, skies: [Weather]) -> Int {
+  var best = 0, best_rank = (-1, -1, -1)
+  for at, speck in model.specks {
+    told = Chronicle(speck, skies)
+    rank = (told.flowerings, told.frogs, told.tenancies)
+    if rank > best_rank { (best, best_rank) = (at + 1, rank) }
+  }
+
+  best
+}

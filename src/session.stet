@@ -43,7 +43,26 @@ pub fn Session.answer(edit self, line: Str) -> Lines {
   }
 }
 
+// Whether the reply is this page of the record of the grain at this position, under its own number.
+spec fn shows_record(reply: Lines, game: Game, at: Int, page: Int) -> Bool {
+  grains = game.building.ledger.grains
+  if 0 <= at < grains.size
+      and biography.page(at + 1, grains[at], game.past_weather(), page) returns some(lines) {
+    reply == lines
+  }
+}
+
 fn Session.obey(edit self, command: Command) -> Lines {
+  // The player is shown the grain that was asked for, or with no number, the most distinguished.
+  claim if command is :grain(number, page) {
+    succeeds and shows_record(result, @game, number - 1, page)
+  }
+
+  claim if command == :best_grain
+      and biography.most_distinguished(@game.building.ledger.grains) is some(best) {
+    succeeds and shows_record(result, @game, best, 1)
+  }
+
   match command {
     :order(order) => @give_order(order)
     :undo => {

@@ -1,3 +1,7 @@
+import ./chronicle { Chronicle }
+import ./plays { play_both }
+import ./weather
+
 test "an order is acknowledged, and the tree is drawn again" {
   var session = Session(7)
   reply = session.answer("house jewel A")
@@ -78,4 +82,41 @@ test "once the decade is over, only its records can be read" {
     == ["Your ten years are up. Type retry to have them again."]
   expect session.answer("look")[0].contains("TEN YEARS' ACCOUNTS, SEED 7")
   expect session.answer("grain")[0].contains("SERVICE RECORD")
+}
+
+// Types `first`, and then whatever each page says to type for more. Every page has to be this
+// grain's.
+fn Session.expect_record(edit self, first: Str, number: Int, told: Chronicle) {
+  var typed: Text = first, career = Lines()
+  loop {
+    reply = @answer(typed)
+    expect screen.fits(reply)
+    expect reply[0].starts_with("== SERVICE RECORD OF GRAIN {number} =")
+      and reply[1] == told.honors()
+    career += reply[3..]
+    typed = reply[reply.size - 1].strip_prefix("Type ")?.strip_suffix(" for more.") else break
+    _ = career.pop()
+  }
+
+  expect career == told.career
+}
+
+test "each grain's number brings up that grain's record" (seed: u64, whim: u64) {
+  (game, model) = play_both(seed, whim, (_, _) => {})
+  skies = weather.decade(seed)
+  var session = Session { game }
+  for at, speck in model.specks {
+    session.expect_record("grain {at + 1}", at + 1, Chronicle(speck, skies))
+  }
+}
+
+test "with no number, grain brings up the most distinguished so far" (seed: u64, whim: u64) {
+  skies = weather.decade(seed)
+  _ = play_both(seed, whim, (game, model) => {
+    // Every ninth season comes round to each time of year, and keeps this quick.
+    if game.season() % 9 != 4 { return }
+    var session = Session { game }
+    best = chronicle.best_number(model, skies)
+    session.expect_record("grain", best, Chronicle(model.specks[best - 1], skies))
+  })
 }
