@@ -120,3 +120,10 @@ pub fn best_number(model: Model, skies: [Weather]) -> Int {
 
   best
 }
+
+pub fn books(model: Model) -> Text {
+  loose = model.specks.count(speck => speck.spot is :loose(_))
+  held = model.specks.count(speck => speck.spot is :held(_))
+  "Books: {model.specks.size} landed = {loose} loose + {held} in tenants"
+    + " + {model.count(:frog)} in frog + {model.count(:ground)} on the ground"
+}

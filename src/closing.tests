@@ -1,4 +1,7 @@
-import ./plays { play_at_random }
+import arrays
+import ./chronicle { Chronicle, unwrapped }
+import ./plays { play_at_random, play_both }
+import ./weather
 
 test "the final report fits one screen" (seed: u64, whim: u64) {
   expect screen.fits(final_report(play_at_random(seed, whim, _ => {})))
@@ -27,4 +30,39 @@ test "each verdict has its band" {
     (33, "donations"),
   )
   expect verdict(count, 100).contains(word)
+}
+
+test "the final report's figures, and its grain, are the model's" (seed: u64, whim: u64) {
+  (game, model) = play_both(seed, whim, (_, _) => {})
+  lines = final_report(game)
+  count = model.flowerings.size
+  par = rival.play(seed).flowerings.size
+  [wisp, tank, diva, jewel] = arrays.map([Species.wisp, :tank, :diva, :jewel], species => {
+    model.flowerings.count(it => it == species)
+  })
+
+  expect screen.fits(lines)
+  expect lines[0].starts_with("== TEN YEARS' ACCOUNTS, SEED {seed} =")
+  expect lines[0].ends_with("= {count.with_noun("flowering")} ==")
+  expect lines[1..5] == [
+    "Flowerings: wisp {wisp}, tank {tank}, diva {diva}, jewel {jewel}. The moss abstained.",
+    "The fig next door, run by the manual in the same weather, had {par}.",
+    verdict(count, par),
+    chronicle.books(model),
+  ]
+
+  skies = weather.decade(seed)
+  best = chronicle.best_number(model, skies)
+  told = Chronicle(model.specks[best - 1], skies)
+  expect lines[6].starts_with("== YOUR MOST DISTINGUISHED GRAIN =")
+  expect lines[6].ends_with("= no. {best} ==") and lines[7] == told.honors()
+
+  // Either it's all there, or it says where the middle was left out.
+  (start, end) =
+    unwrapped(lines[8..lines.size - 2]).cut_text(" ... (and so on: see the full record) ")
+  if end is some(rest) {
+    expect told.summary().starts_with(start) and told.summary().ends_with(rest)
+  } else {
+    expect start == told.summary()
+  }
 }
