@@ -1,4 +1,7 @@
-import ./plays { play_at_random }
+import ./chronicle
+import ./model { Model }
+import ./plays { play_at_random, play_both }
+import ./weather { Weather }
 
 test "every season's report fits one screen" (seed: u64, whim: u64) {
   _ = play_at_random(seed, whim, game => {
@@ -68,4 +71,82 @@ test "a storm's damage is listed on a line of its own" {
 
   expect last_season(game)
     == ["Last season: a storm. 11 grains landed, {lost} reached the ground.", "Flushed: C."]
+}
+
+fn modeled_cell(plain: Model, flat: Flat) -> Text {
+  loose = plain.count(:loose(flat))
+  lying = if loose == 0 { "" } else { " +{loose}" }
+  lodger = plain.lodgers.get(flat) else return "{flat.name.upper_ascii()} (vacant){lying}"
+  marks = [(lodger.is_in_flower, "*"), (lodger.meals >= 10, "#"), (lodger.fasts >= 4, "!")]
+    .filter(it => it.0)
+    .map(it => it.1)
+    .join("")
+  needed = if model.price(lodger.species, flat) is some(grains) { "/{grains}" } else { "" }
+  "{flat.name.upper_ascii()} {lodger.species.name}{marks} {plain.count(:held(flat))}{needed}{lying}"
+}
+
+fn modeled_rain(rain: Rain) -> Text {
+  if rain is :downpour | :storm { "a {rain.name}" } else { "{rain.name}" }
+}
+
+fn modeled_news(plain: Model, sky: Weather, lost: Int) -> Text {
+  var news = "Last season: {modeled_rain(sky.rain)}"
+  if sky.forecast.rain != sky.rain { news += " (not {modeled_rain(sky.forecast.rain)})" }
+  news += ". {sky.dust.size.with_noun("grain")} landed, {lost} reached the ground."
+  for (fortune, label) in [
+    (Fortune.flowered, "Flowered"),
+    (:battered, "Flushed"),
+    (:torn_off, "Torn off"),
+    (:starved, "Starved out"),
+  ] {
+    flats =
+      plain.incidents.filter(it => it.fortune == fortune).map(it => it.flat.name.upper_ascii())
+    if not flats.is_empty() { news += " {label}: {flats.join(" ")}." }
+  }
+
+  news
+}
+
+fn modeled_forecast(forecast: Forecast) -> Text {
+  flats = if forecast.side == :left { "A and B" } else { "C and D" }
+  "Forecast: probably {modeled_rain(forecast.rain)}. " + match forecast.grains {
+    0 => "Little or no dust."
+    else => "About {forecast.grains.with_noun("grain")}, mostly on {flats}."
+  }
+}
+
+test "every figure in a season's report is the model's" (seed: u64, whim: u64) {
+  skies = weather.decade(seed)
+  var seasons_seen = 0, lost_before = 0, lost = 0
+  _ = play_both(seed, whim, (game, plain) => {
+    season = plain.season
+    if season == 40 { return }
+    if season > seasons_seen {
+      (seasons_seen, lost) = (season, plain.count(:ground) - lost_before)
+      lost_before = plain.count(:ground)
+    }
+
+    lines = season_report(game)
+    expect screen.fits(lines)
+    expect lines[0].starts_with(
+      "== {chronicle.date(season).replace(",", " of 10,").upper_ascii()} ="
+    )
+    expect lines[0].ends_with("= {plain.flowerings.size.with_noun("flowering")} ==")
+
+    crown = lines.find_where(line => line.starts_with("crown")) else panic("the tree is drawn")
+    if season > 0 {
+      expect chronicle.unwrapped(lines[1..crown]) == modeled_news(plain, skies[season - 1], lost)
+    }
+
+    for at, floor in Floor.all {
+      cells = Flat.all.filter(flat => flat.floor == floor).map(flat => modeled_cell(plain, flat))
+      drawn = lines[crown + 2 * at].cut_text("* just flowered").0
+      expect chronicle.unwrapped([drawn]) == "{floor.name} {cells.join(" ")}"
+    }
+
+    left = 3 - plain.orders_given
+    expect lines[crown + 10] == chronicle.books(plain)
+    expect lines[lines.size - 2] == modeled_forecast(skies[season].forecast)
+    expect lines[lines.size - 1].starts_with(if left == 0 { "No orders" } else { "{left} order" })
+  })
 }
