@@ -122,6 +122,8 @@ const page_height = screen.height - 4
 
 // Returns none if the record has no such page. Grains and pages are numbered from 1.
 pub fn page(number: Int, grain: Grain, past: [Weather], page_number: Int) -> Lines? {
+  claim if result is some(shown) { shown.size <= 23 }
+
   lines = career(grain, past)
   last_page = lines.size.ceil_div(page_height)
   if not (1 <= page_number <= last_page) { return none }

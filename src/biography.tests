@@ -1,6 +1,7 @@
 import ./chronicle { Chronicle, unwrapped }
 import ./ledger { Ledger }
 import ./plays { play_at_random, play_both }
+import ./species { Species }
 
 // A grain that lands on A, and then has one of these events in each season.
 fn grain_with(events: [Event]) -> Grain {
@@ -122,4 +123,11 @@ test "every word of a record is what happened to that grain in the model" (seed:
 test "every mishap is told as what it was" {
   seed = u64(each(0..30))
   compare_with_chronicle(seed, seed)
+}
+
+test "the longest line that a posting can have fits the screen" {
+  (species, mishap) = (each(Species.all), each(Mishap.all))
+  grain =
+    grain_with([:absorbed(:a, species), :carried(:a, :k, species), :dropped(:k, species, mishap)])
+  expect screen.fits(career(grain, weather.decade(7)))
 }

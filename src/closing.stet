@@ -7,6 +7,8 @@ import ./screen { Lines }
 import ./species { Species }
 
 pub fn final_report(game: Game) -> Lines {
+  claim result.size <= 23
+
   count = game.flowerings.size
   par = rival.play(game.seed).flowerings.size
   comparison = "The fig next door, run by the manual in the same weather, had {par}."

@@ -25,6 +25,8 @@ const most_letters = 3
 
 // Prints the most urgent letters that fit in `room` lines, with no topic or writer twice.
 pub fn post_bag(game: Game, room: Int) -> Lines {
+  claim result.size <= max(room, 0)
+
   var lines = Lines(), printed = List<Letter>()
   for letter in all_letters(game) {
     if printed.any(it => it.topic == letter.topic or it.flat == letter.flat) { continue }

@@ -17,6 +17,9 @@ pub table rain_name(rain: Rain) -> Str {
 }
 
 pub fn season_report(game: Game) -> Lines {
+  // How many lines the news wraps to is only tested.
+  claim if last_season(game).size <= 5 { result.size <= 23 }
+
   season = game.season()
   title = "Year {weather.year(season)} of {weather.years}, {weather.quarter(season).title}"
   heading = screen.heading(title, game.flowerings.size.with_noun("flowering"))

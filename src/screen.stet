@@ -28,4 +28,6 @@ pub fn heading(title: Str, aside: Str) -> Text {
 }
 
 expect paragraph("word ".repeat(17), "To: ") == ["To:" + " word".repeat(15), "    word word"]
+expect fits(List.filled(23, "x".repeat(80)))
+expect not fits(List.filled(24, "x")) and not fits(["x".repeat(81)]) and not fits(["\u{e9}"])
 expect heading("Rules", "1 of 2").size == width

@@ -102,6 +102,9 @@ fn Session.give_order(edit self, order: Order) -> Lines {
 }
 
 fn Session.with_tree(self, message: Lines) -> Lines {
+  // The tree and the outlook leave room for a message of ten lines.
+  claim if message.size <= 10 { result.size <= 23 }
+
   message + [""] + report.picture(@game) + [""] + report.outlook(@game)
 }
 

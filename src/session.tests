@@ -1,5 +1,9 @@
+import random
 import ./chronicle { Chronicle }
-import ./plays { play_both }
+import ./model { Model }
+import ./plays { play_both, random_plan }
+import ./species { Species }
+import ./tree { Flat }
 import ./weather
 
 test "an order is acknowledged, and the tree is drawn again" {
@@ -119,4 +123,68 @@ test "with no number, grain brings up the most distinguished so far" (seed: u64,
     best = chronicle.best_number(model, skies)
     session.expect_record("grain", best, Chronicle(model.specks[best - 1], skies))
   })
+}
+
+fn spelled(order: Order) -> Text {
+  match order {
+    :house(species, flat) => "house {species.name} {flat.letter}"
+    :move(from, to) => "move {from.letter} {to.letter}"
+    :prune(flat) => "prune {flat.letter}"
+  }
+}
+
+fn Session.expect_one_screen(edit self, line: Str) { expect screen.fits(@answer(line)) }
+
+fn Session.expect_same_as(self, plain: Model) {
+  expect @game.season() == plain.season and @game.orders_left == 3 - plain.orders_given
+  for flat in Flat.all {
+    expect @game.building.tenant(flat)?.species == plain.lodgers.get(flat)?.species
+  }
+}
+
+// Random text is almost never a command, so this types real ones.
+const asides: List<Text> = [
+  "look", "", "help", "rules", "species", "grain", "grain 9", "grain 9 2", "house", "?!",
+]
+
+test "a typed decade, with undo, follows the model a screen at a time" (seed: u64, whim: u64) {
+  var session = Session(seed), plain = Model(), rng = random.new(whim +% 1)
+  skies = weather.decade(seed)
+  for season, orders in random_plan(whim) {
+    var earlier = List<Model>()
+    for order in orders {
+      before = copy plain
+      if plain.obey(order) { earlier.push(before) }
+      session.expect_one_screen(spelled(order))
+      session.expect_same_as(plain)
+      while rng.below(5) == 0 {
+        plain = earlier.pop() else plain
+        session.expect_one_screen("undo")
+        session.expect_same_as(plain)
+      }
+    }
+
+    session.expect_one_screen(asides[rng.below(asides.size)])
+    session.expect_one_screen("next")
+    plain.pass_season(skies[season])
+  }
+
+  for line in asides + ["undo", "next", "prune A"] { session.expect_one_screen(line) }
+  expect session.game.building.ledger.grains.map(it => it.record)
+    == plain.specks.map(it => it.diary)
+  for line in ["retry", "quit"] { session.expect_one_screen(line) }
+}
+
+test "the longest receipts fit one screen: any two species, swapped between any two flats" {
+  var session = Session(7)
+  (one, other) = (each(Flat.all), each(Flat.all))
+  for first in Species.all {
+    for second in Species.all {
+      for order in [Order.house(first, one), :house(second, other), :move(one, other)] {
+        session.expect_one_screen(spelled(order))
+      }
+
+      for _ in 0..3 { session.expect_one_screen("undo") }
+    }
+  }
 }
