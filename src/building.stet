@@ -1,7 +1,7 @@
 // Who lives where, and what the superintendent may do about it.
 part season
 
-import ./ledger { Ledger, Mishap }
+import ./ledger { Entry, Event, Ledger, Mishap }
 import ./species { Species }
 import ./tree { Flat }
 import ./weather { Rain, Weather }
@@ -55,9 +55,51 @@ pub spec fn Building.makes_sense(self, order: Order) -> Bool {
   }
 }
 
+// Who lives in a flat once the order has been carried out. A move leaves a tenant's growth and
+// hunger as they were, and pruning resets only its growth.
+pub spec fn Building.tenant_after(self, order: Order, flat: Flat) -> Tenant? {
+  match order {
+    :house(species, target) if flat == target => Tenant {
+      species,
+      growth: 0,
+      seasons_unfed: 0,
+      has_just_flowered: false,
+    }
+    :move(from, to) if flat == to => @tenants.get(from)
+    :move(from, to) if flat == from => @tenants.get(to)
+    :prune(target) if flat == target => Tenant { ..try @tenants.get(flat), growth: 0 }
+    else => @tenants.get(flat)
+  }
+}
+
+// How many grains the order makes this happen to.
+pub spec fn Building.grains_affected(self, order: Order, event: Event) -> Int {
+  stock = @ledger.count(event.source())
+  match (order, event) {
+    (:house(_, target), :dropped(flat, _, :evicted)) if flat == target => stock
+    (:prune(target), :dropped(flat, _, :pruned)) if flat == target => stock
+    (:move(from, to), :dropped(flat, _, :jostled)) if flat == from or flat == to =>
+      stock - stock / 2
+    (:move(one, other), :carried(from, to, _))
+      if (from, to) == (one, other) or (from, to) == (other, one) => stock / 2
+    else => 0
+  }
+}
+
+// Whether `later` is this building with the order carried out, and nothing else written in its
+// books.
+pub spec fn Building.obeyed(self, order: Order, later: Building) -> Bool {
+  (every flat: Flat { later.tenants.get(flat) == @tenant_after(order, flat) })
+    and every entry: Entry {
+      later.ledger.tally(entry)
+        == @ledger.tally(entry)
+          + if entry.season == @ledger.season { @grains_affected(order, entry.event) } else { 0 }
+    }
+}
+
 pub fn Building.carry_out(edit self, order: Order) {
   claim succeeds == (old self).makes_sense(order)
-  claim if fails { identical(self, old self) }
+  claim if fails { identical(self, old self) } else { (old self).obeyed(order, self) }
 
   // An order neither makes nor loses a grain, and takes no time.
   claim @ledger.grains.size == old @ledger.grains.size and @ledger.season == old @ledger.season

@@ -48,6 +48,7 @@ pub fn Game.give_order(edit self, order: Order) {
   claim succeeds
     == (not (old self).is_over() and old @orders_left > 0 and (old @building).makes_sense(order))
   claim if fails { identical(self, old self) } else { @orders_left == old @orders_left - 1 }
+  claim if succeeds { (old @building).obeyed(order, @building) }
   claim @seed == old @seed
 
   if @is_over() { fail Refusal.term_is_over }

@@ -100,10 +100,24 @@ pub spec fn gain(event: Event, amount: Int, place: Place) -> Int {
     - (if place == event.source() { amount } else { 0 })
 }
 
+// How many times this entry has been written, in all the records together.
+pub spec fn Ledger.tally(self, entry: Entry) -> Int {
+  @grains.sum(grain => grain.record.count_of(entry))
+}
+
+// What posting an event this season, for `amount` grains, adds to the tally of an entry.
+pub spec fn Ledger.written(self, event: Event, amount: Int, entry: Entry) -> Int {
+  if entry.season == @season and entry.event == event { amount } else { 0 }
+}
+
 pub fn Ledger.land(edit self, flat: Flat) {
   claim @grains.size == old @grains.size + 1 and @season == old @season
   claim every place: Place {
     @count(place) == (old self).count(place) + if place == :loose(flat) { 1 } else { 0 }
+  }
+
+  claim every entry: Entry {
+    @tally(entry) == (old self).tally(entry) + @written(:landed(flat), 1, entry)
   }
 
   @grains.push(Grain { record: [Entry { season: @season, event: :landed(flat) }] })
@@ -117,7 +131,15 @@ pub fn Ledger.post(edit self, event: Event, amount: Size) {
     @count(place) == (old self).count(place) + gain(event, amount, place)
   }
 
+  claim every entry: Entry {
+    @tally(entry) == (old self).tally(entry) + @written(event, amount, entry)
+  }
+
   for done in 0..amount {
+    invariant every entry: Entry {
+      @tally(entry) == (old self).tally(entry) + @written(event, done, entry)
+    }
+
     invariant every place: Place {
       @count(place) == (old self).count(place) + gain(event, done, place)
     }
@@ -131,6 +153,11 @@ pub fn Ledger.post_all(edit self, event: Event) {
   claim @grains.size == old @grains.size and @season == old @season
   claim every place: Place {
     @count(place) == (old self).count(place) + gain(event, (old self).count(event.source()), place)
+  }
+
+  claim every entry: Entry {
+    @tally(entry)
+      == (old self).tally(entry) + @written(event, (old self).count(event.source()), entry)
   }
 
   @post(event, @count(event.source()))
@@ -147,7 +174,29 @@ pub fn Ledger.post_both(edit self, first: Event, second: Event) {
         + gain(second, (old self).count(second.source()), place)
   }
 
+  claim every entry: Entry {
+    @tally(entry)
+      == (old self).tally(entry)
+        + @written(first, (old self).count(first.source()), entry)
+        + @written(second, (old self).count(second.source()), entry)
+  }
+
   for at in 0..@grains.size {
+    invariant every entry: Entry {
+      @tally(entry)
+        == (old self).tally(entry)
+          + @written(
+            first,
+            (old @grains)[..at].count(grain => grain.place() == first.source()),
+            entry,
+          )
+          + @written(
+            second,
+            (old @grains)[..at].count(grain => grain.place() == second.source()),
+            entry,
+          )
+    }
+
     invariant every place: Place {
       @count(place)
         == (old self).count(place)
