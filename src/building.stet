@@ -143,6 +143,15 @@ fn Building.prune(edit self, flat: Flat) {
 
 // The tenant, if there is one, goes, and leaves its grains loose in the flat.
 fn Building.vacate(edit self, flat: Flat, why: Mishap) {
+  claim every entry: Entry {
+    @ledger.tally(entry)
+      == (old @ledger).tally(entry) + match (old self).tenant(flat) {
+        some(tenant) =>
+          @ledger.written(:dropped(flat, tenant.species, why), (old self).held(flat), entry)
+        none => 0
+      }
+  }
+
   tenant = @tenant(flat) else return
   @ledger.post_all(:dropped(flat, tenant.species, why))
   _ = @tenants.swap_remove(flat)

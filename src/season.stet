@@ -7,22 +7,84 @@ pub const frog_appetite = 2
 pub type Fortune = flowered | battered | torn_off | starved
 pub data Incident { flat: Flat, species: Species, fortune: Fortune }
 
+// Whether this can happen to a grain in such rain, once the dust and the frog have arrived.
+pub spec fn rain_allows(rain: Rain, event: Event) -> Bool {
+  match event {
+    :washed(_) => rain != :drought
+    :absorbed(_, species) => match rain {
+      :drought => species is :wisp | :tank
+      :showers | :downpour => true
+      :storm => species == :moss
+    }
+    :leaked(_, _) | :swallowed(_) => rain is :showers | :downpour
+    :flowered(flat, species) => species.bloom() is some(bloom) and bloom.suits(flat.floor)
+    :dropped(_, species, :battered) => rain == :storm and species != :moss
+    :dropped(_, _, :torn_off) => rain == :storm
+    :dropped(_, _, :abandoned) => true
+    :dropped(_, _, :pruned | :jostled | :evicted) | :carried(_, _, _) => false
+    :landed(_) | :returned(_) => false
+  }
+}
+
+// Whether each new entry is dated that season, and is one that its rain allows.
+spec fn weathered(earlier: Ledger, later: Ledger, rain: Rain) -> Bool {
+  later.season == earlier.season and every entry: Entry {
+    later.tally(entry) == earlier.tally(entry)
+      or (entry.season == earlier.season and rain_allows(rain, entry.event))
+  }
+}
+
 // Returns what befell the tenants.
 pub fn Building.pass_season(edit self, sky: Weather) -> List<Incident> {
   // The building's entire income is the dust.
   claim @ledger.grains.size == old @ledger.grains.size + sky.dust.size
   claim @ledger.season == old @ledger.season + 1
 
+  // Each grain lands where the weather says, and the frog leaves all that she had on its perch.
+  // Whatever else is written suits the rain, so a season never carries a grain.
+  claim every entry: Entry {
+    added = @ledger.tally(entry) - (old @ledger).tally(entry)
+    match entry.event {
+      _ if entry.season != old @ledger.season => added == 0
+      :landed(flat) => added == sky.dust.count_of(flat)
+      :returned(flat) => added
+        == if flat == sky.frog_perch { (old @ledger).count(:frog) } else { 0 }
+      else => added == 0 or rain_allows(sky.rain, entry.event)
+    }
+  }
+
   var incidents = List<Incident>()
-  for flat in sky.dust { @ledger.land(flat) }
+  for at, flat in sky.dust {
+    invariant @ledger.count(:frog) == (old @ledger).count(:frog)
+    invariant every entry: Entry {
+      @ledger.tally(entry)
+        == (old @ledger).tally(entry) + match entry.event {
+          :landed(spot) if entry.season == @ledger.season => sky.dust[..at].count_of(spot)
+          else => 0
+        }
+    }
+
+    @ledger.land(flat)
+  }
+
   @ledger.post_all(:returned(sky.frog_perch))
+  spec arrived = @ledger
   fed = @rain(sky.rain, edit incidents)
   if sky.rain.is_useful() { @feed_frog() }
-  for flat in Flat.all { @flower_or_leak(flat, sky.rain, edit incidents) }
+  for flat in Flat.all {
+    invariant weathered(arrived, @ledger, sky.rain)
+
+    @flower_or_leak(flat, sky.rain, edit incidents)
+  }
 
   // This comes last, so that a tenant who becomes overgrown does no harm until it has been
   // reported.
-  for flat in Flat.all { @age(flat, fed.has(flat), edit incidents) }
+  for flat in Flat.all {
+    invariant weathered(arrived, @ledger, sky.rain)
+
+    @age(flat, fed.has(flat), edit incidents)
+  }
+
   @ledger.close_season()
   incidents
 }
@@ -30,11 +92,15 @@ pub fn Building.pass_season(edit self, sky: Weather) -> List<Incident> {
 // Each tenant feeds on what's loose in its flat, and the rain takes the rest to the flat below.
 // Returns the flats whose tenants fed.
 fn Building.rain(edit self, rain: Rain, edit incidents: List<Incident>) -> List<Flat> {
+  claim weathered(old @ledger, @ledger, rain)
+
   var fed = List<Flat>()
 
   // Going down, the leftovers meet every flat on the way. Going up, they fall just one floor.
   flats = if rain == :showers { Flat.all.reversed() } else { copy Flat.all[..] }
   for flat in flats {
+    invariant weathered(old @ledger, @ledger, rain)
+
     if rain == :storm { @batter(flat, edit incidents) }
     if @feed(flat, rain) > 0 { fed.push(flat) }
     if rain != :drought { @ledger.post_all(:washed(flat)) }
@@ -53,6 +119,8 @@ fn can_feed(species: Species, rain: Rain) -> Bool {
 
 // Returns how many grains the tenant took.
 fn Building.feed(edit self, flat: Flat, rain: Rain) -> Size {
+  claim weathered(old @ledger, @ledger, rain)
+
   Tenant { species, .. } = @tenant(flat) else return 0
   if not can_feed(species, rain) { return 0 }
   meal = min(@loose(flat), species.appetite)
@@ -66,6 +134,8 @@ fn Building.is_sheltered(self, flat: Flat) -> Bool {
 }
 
 fn Building.batter(edit self, flat: Flat, edit incidents: List<Incident>) {
+  claim weathered(old @ledger, @ledger, :storm)
+
   tenant = @tenant(flat) else return
   species = tenant.species
   if tenant.is_overgrown() {
@@ -79,6 +149,8 @@ fn Building.batter(edit self, flat: Flat, edit incidents: List<Incident>) {
 
 // The frog dines in the lowest tank that has anything in it.
 fn Building.feed_frog(edit self) {
+  claim weathered(old @ledger, @ledger, :showers) and weathered(old @ledger, @ledger, :downpour)
+
   for flat in reverse Flat.all {
     stock = @ledger.count(:tenant(flat, :tank))
     if stock > 0 {
@@ -90,6 +162,8 @@ fn Building.feed_frog(edit self) {
 
 // What's spent on a flower falls to the flat below as petals, where it can be used again.
 fn Building.flower_or_leak(edit self, flat: Flat, rain: Rain, edit incidents: List<Incident>) {
+  claim weathered(old @ledger, @ledger, rain)
+
   tenant = @tenant(flat) else return
   species = tenant.species
   @tenants[flat] = Tenant { ..tenant, has_just_flowered: false }
@@ -106,6 +180,8 @@ fn Building.flower_or_leak(edit self, flat: Flat, rain: Rain, edit incidents: Li
 }
 
 fn Building.age(edit self, flat: Flat, has_fed: Bool, edit incidents: List<Incident>) {
+  claim every rain: Rain { weathered(old @ledger, @ledger, rain) }
+
   tenant = @tenant(flat) else return
   if has_fed {
     @tenants[flat] = Tenant { ..tenant, growth: tenant.growth + 1, seasons_unfed: 0 }
