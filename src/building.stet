@@ -27,6 +27,9 @@ pub type Building { tenants: Map<Flat, Tenant> = Map(), pub readonly ledger: Led
     if @ledger.count(:tenant(flat, species)) > 0 { @tenants.get(flat)?.species == species }
   }
 
+  // The books are only ever added to.
+  claim every method { ledger.continues(old @ledger, @ledger) }
+
 pub type Order = house(Species, Flat) | move(from: Flat, to: Flat) | prune(Flat)
 pub type Refusal = vacant(Flat) | already_there(Species, Flat)
 

@@ -1,5 +1,6 @@
 // One superintendent's ten years.
 import ./building { Building, Incident, Order }
+import ./ledger { Entry, Event }
 import ./species { Species }
 import ./weather { Forecast, Weather }
 
@@ -21,6 +22,38 @@ pub type Game {
   // The books have as many grains as the Sahara has sent.
   claim @building.ledger.grains.size == @decade[..@building.ledger.season].sum(sky => sky.dust.size)
 
+  // Whatever a record says that isn't an order's doing happened in a season whose weather allowed
+  // it.
+  claim every entry: Entry {
+    if @building.ledger.tally(entry) > 0 and not takes_an_order(entry.event) {
+      entry.season < @building.ledger.season and weather_allows(@decade[entry.season], entry.event)
+    }
+  }
+
+  // Only an order carries, spills, evicts or prunes, and `give_order` says which order does which.
+  claim every method except [give_order] {
+    every entry: Entry {
+      if takes_an_order(entry.event) {
+        @building.ledger.tally(entry) == (old @building).ledger.tally(entry)
+      }
+    }
+  }
+
+  // The books are never swapped for others.
+  claim every method { ledger.continues(old @building.ledger, @building.ledger) }
+
+spec fn takes_an_order(event: Event) -> Bool {
+  event is :carried(_, _, _) | :dropped(_, _, :jostled | :evicted | :pruned)
+}
+
+spec fn weather_allows(sky: Weather, event: Event) -> Bool {
+  match event {
+    :landed(flat) => sky.dust.has(flat)
+    :returned(flat) => flat == sky.frog_perch
+    else => building.rain_allows(sky.rain, event)
+  }
+}
+
 pub type Refusal = term_is_over | out_of_orders
 
 // The tree comes with three sitting tenants, to show how it's done.
@@ -40,9 +73,17 @@ pub fn Game.season(self) -> Size { @building.ledger.season }
 
 pub fn Game.is_over(self) -> Bool { @season() == weather.seasons }
 
-pub fn Game.forecast(self) -> Forecast? { @decade.get(@season())?.forecast }
+pub fn Game.forecast(self) -> Forecast? {
+  claim result == @decade.get(@building.ledger.season)?.forecast
 
-pub fn Game.past_weather(self) -> [Weather] { @decade[..@season()] }
+  @decade.get(@season())?.forecast
+}
+
+pub fn Game.past_weather(self) -> [Weather] {
+  claim result == @decade[..@building.ledger.season]
+
+  @decade[..@season()]
+}
 
 pub fn Game.give_order(edit self, order: Order) {
   claim succeeds

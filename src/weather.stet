@@ -40,8 +40,16 @@ pub data Weather {
 pub fn year(season: Size) -> Int { season / seasons_a_year + 1 }
 pub fn quarter(season: Size) -> Quarter { Quarter.all[season % seasons_a_year] }
 
+// Dust lands in the crown, the frog perches there, and the rain forecast is at most a step out.
+spec fn is_sound(sky: Weather) -> Bool {
+  (every flat in sky.dust { flat.floor == :crown })
+    and sky.frog_perch.floor == :crown
+    and (Int(sky.forecast.rain) - Int(sky.rain)).abs() <= 1
+}
+
 pub fn decade(seed: u64) -> List<Weather> uses nothing {
   claim result.size == seasons
+  claim every sky in result { is_sound(sky) }
 
   var rng = random.new(seed), all = List<Weather>()
   var side = Side.left, dust_percent = 100
@@ -58,6 +66,8 @@ pub fn decade(seed: u64) -> List<Weather> uses nothing {
 }
 
 fn draw_weather(edit rng: Rng, time_of_year: Quarter, side: Side, dust_percent: Int) -> Weather {
+  claim is_sound(result)
+
   rain = Rain.all[rng.weighted(time_of_year.rain_odds) else panic("the odds add up to ten")]
   grains = rng.between(time_of_year.least_dust, time_of_year.most_dust) * dust_percent / 100
   var dust = List<Flat>()
