@@ -58,7 +58,7 @@ pub type Refusal = term_is_over | out_of_orders
 
 // The tree comes with three sitting tenants, to show how it's done.
 pub fn Game.new(seed: u64) -> Game {
-  claim result.seed == seed and result.season() == 0
+  claim result.seed == seed and result.season() == 0 and result.flowerings.is_empty()
 
   var inherited = Building()
   for order in [Order.house(:moss, :a), :house(:diva, :e), :house(:tank, :h)] {
@@ -90,7 +90,7 @@ pub fn Game.give_order(edit self, order: Order) {
     == (not (old self).is_over() and old @orders_left > 0 and (old @building).makes_sense(order))
   claim if fails { identical(self, old self) } else { @orders_left == old @orders_left - 1 }
   claim if succeeds { (old @building).obeyed(order, @building) }
-  claim @seed == old @seed
+  claim @seed == old @seed and @flowerings == old @flowerings
 
   if @is_over() { fail Refusal.term_is_over }
   if @orders_left == 0 { fail Refusal.out_of_orders }
@@ -102,6 +102,16 @@ pub fn Game.pass_season(edit self) {
   claim fails == (old self).is_over()
   claim if fails { identical(self, old self) } else { @season() == (old self).season() + 1 }
   claim @seed == old @seed
+
+  // The count goes up by this season's flowerings, which were paid for in grains.
+  claim if succeeds {
+    building.paid_for(old @building.ledger, @building.ledger, [], @incidents)
+  }
+
+  claim if succeeds {
+    @flowerings
+      == old @flowerings + @incidents.filter(it => it.fortune == :flowered).map(it => it.species)
+  }
 
   if @is_over() { fail Refusal.term_is_over }
   @incidents = @building.pass_season(@decade[@season()])

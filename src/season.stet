@@ -34,6 +34,43 @@ spec fn weathered(earlier: Ledger, later: Ledger, rain: Rain) -> Bool {
   }
 }
 
+// Whether the frog has a grain, unless every tank is empty.
+spec fn has_frog_dined(books: Ledger) -> Bool {
+  every flat: Flat {
+    books.count(:frog) > 0 or books.count(:tenant(flat, :tank)) == 0
+  }
+}
+
+// Whether the grains spent on flowers between two states of the books are the price of the
+// flowerings that were added to the news.
+pub spec fn paid_for(
+  earlier: Ledger,
+  later: Ledger,
+  old_news: [Incident],
+  news: [Incident],
+) -> Bool {
+  every flat: Flat, species: Species {
+    entry = Entry { season: earlier.season, event: :flowered(flat, species) }
+    flowering = Incident { flat, species, fortune: :flowered }
+    spent = later.tally(entry) - earlier.tally(entry)
+    added = news.count_of(flowering) - old_news.count_of(flowering)
+    match species {
+      :moss => spent == 0 and added == 0
+      :wisp => spent == 3 * added
+      :tank => spent == 6 * added
+      :diva => spent == 4 * added
+      :jewel => spent == 2 * added
+    }
+  }
+}
+
+// Whether no tenant has gained a grain, and the frog has what she had.
+spec fn only_drained(earlier: Ledger, later: Ledger) -> Bool {
+  later.count(:frog) == earlier.count(:frog) and every flat: Flat, species: Species {
+    later.count(:tenant(flat, species)) <= earlier.count(:tenant(flat, species))
+  }
+}
+
 // Returns what befell the tenants.
 pub fn Building.pass_season(edit self, sky: Weather) -> List<Incident> {
   // The building's entire income is the dust.
@@ -53,6 +90,13 @@ pub fn Building.pass_season(edit self, sky: Weather) -> List<Incident> {
     }
   }
 
+  // The frog has at most two grains. She never passes up a stocked tank in showers or a downpour.
+  claim @ledger.count(:frog) <= if sky.rain is :showers | :downpour { 2 } else { 0 }
+  claim if sky.rain is :showers | :downpour { has_frog_dined(@ledger) }
+
+  // Each flowering that's reported was paid for in full, and no grain is spent on any other.
+  claim paid_for(old @ledger, @ledger, [], result)
+
   var incidents = List<Incident>()
   for at, flat in sky.dust {
     invariant @ledger.count(:frog) == (old @ledger).count(:frog)
@@ -71,8 +115,10 @@ pub fn Building.pass_season(edit self, sky: Weather) -> List<Incident> {
   spec arrived = @ledger
   fed = @rain(sky.rain, edit incidents)
   if sky.rain.is_useful() { @feed_frog() }
+  spec dined = @ledger
   for flat in Flat.all {
-    invariant weathered(arrived, @ledger, sky.rain)
+    invariant weathered(arrived, @ledger, sky.rain) and paid_for(arrived, @ledger, [], incidents)
+    invariant only_drained(dined, @ledger)
 
     @flower_or_leak(flat, sky.rain, edit incidents)
   }
@@ -80,7 +126,8 @@ pub fn Building.pass_season(edit self, sky: Weather) -> List<Incident> {
   // This comes last, so that a tenant who becomes overgrown does no harm until it has been
   // reported.
   for flat in Flat.all {
-    invariant weathered(arrived, @ledger, sky.rain)
+    invariant weathered(arrived, @ledger, sky.rain) and paid_for(arrived, @ledger, [], incidents)
+    invariant only_drained(dined, @ledger)
 
     @age(flat, fed.has(flat), edit incidents)
   }
@@ -92,6 +139,8 @@ pub fn Building.pass_season(edit self, sky: Weather) -> List<Incident> {
 // Each tenant feeds on what's loose in its flat, and the rain takes the rest to the flat below.
 // Returns the flats whose tenants fed.
 fn Building.rain(edit self, rain: Rain, edit incidents: List<Incident>) -> List<Flat> {
+  claim paid_for(old @ledger, @ledger, old incidents, incidents)
+  claim @ledger.count(:frog) == (old @ledger).count(:frog)
   claim weathered(old @ledger, @ledger, rain)
 
   var fed = List<Flat>()
@@ -100,6 +149,8 @@ fn Building.rain(edit self, rain: Rain, edit incidents: List<Incident>) -> List<
   flats = if rain == :showers { Flat.all.reversed() } else { copy Flat.all[..] }
   for flat in flats {
     invariant weathered(old @ledger, @ledger, rain)
+    invariant paid_for(old @ledger, @ledger, old incidents, incidents)
+    invariant @ledger.count(:frog) == (old @ledger).count(:frog)
 
     if rain == :storm { @batter(flat, edit incidents) }
     if @feed(flat, rain) > 0 { fed.push(flat) }
@@ -134,6 +185,8 @@ fn Building.is_sheltered(self, flat: Flat) -> Bool {
 }
 
 fn Building.batter(edit self, flat: Flat, edit incidents: List<Incident>) {
+  claim paid_for(old @ledger, @ledger, old incidents, incidents)
+  claim only_drained(old @ledger, @ledger)
   claim weathered(old @ledger, @ledger, :storm)
 
   tenant = @tenant(flat) else return
@@ -149,6 +202,8 @@ fn Building.batter(edit self, flat: Flat, edit incidents: List<Incident>) {
 
 // The frog dines in the lowest tank that has anything in it.
 fn Building.feed_frog(edit self) {
+  claim has_frog_dined(@ledger) and @ledger.count(:frog) <= (old @ledger).count(:frog) + 2
+  claim paid_for(old @ledger, @ledger, [], [])
   claim weathered(old @ledger, @ledger, :showers) and weathered(old @ledger, @ledger, :downpour)
 
   for flat in reverse Flat.all {
@@ -162,6 +217,8 @@ fn Building.feed_frog(edit self) {
 
 // What's spent on a flower falls to the flat below as petals, where it can be used again.
 fn Building.flower_or_leak(edit self, flat: Flat, rain: Rain, edit incidents: List<Incident>) {
+  claim paid_for(old @ledger, @ledger, old incidents, incidents)
+  claim only_drained(old @ledger, @ledger)
   claim weathered(old @ledger, @ledger, rain)
 
   tenant = @tenant(flat) else return
@@ -180,6 +237,8 @@ fn Building.flower_or_leak(edit self, flat: Flat, rain: Rain, edit incidents: Li
 }
 
 fn Building.age(edit self, flat: Flat, has_fed: Bool, edit incidents: List<Incident>) {
+  claim paid_for(old @ledger, @ledger, old incidents, incidents)
+  claim only_drained(old @ledger, @ledger)
   claim every rain: Rain { weathered(old @ledger, @ledger, rain) }
 
   tenant = @tenant(flat) else return
