@@ -85,9 +85,12 @@ pub fn Game.past_weather(self) -> [Weather] {
   @decade[..@season()]
 }
 
+pub spec fn Game.accepts(self, order: Order) -> Bool {
+  not @is_over() and @orders_left > 0 and @building.makes_sense(order)
+}
+
 pub fn Game.give_order(edit self, order: Order) {
-  claim succeeds
-    == (not (old self).is_over() and old @orders_left > 0 and (old @building).makes_sense(order))
+  claim succeeds == (old self).accepts(order)
   claim if fails { identical(self, old self) } else { @orders_left == old @orders_left - 1 }
   claim if succeeds { (old @building).obeyed(order, @building) }
   claim @seed == old @seed and @flowerings == old @flowerings
@@ -102,6 +105,9 @@ pub fn Game.pass_season(edit self) {
   claim fails == (old self).is_over()
   claim if fails { identical(self, old self) } else { @season() == (old self).season() + 1 }
   claim @seed == old @seed
+
+  // Unused orders don't carry over.
+  claim if succeeds { @orders_left == 3 }
 
   // The count goes up by this season's flowerings, which were paid for in grains.
   claim if succeeds {

@@ -30,6 +30,12 @@ fn Session.look(self) -> Lines {
 }
 
 pub fn Session.answer(edit self, line: Str) -> Lines {
+  // A line that isn't understood, or whose command is refused, changes nothing.
+  claim if commands.parse(line) fails _ { identical(self, old self) }
+  claim if commands.parse(line) returns :order(order) and not (old @game).accepts(order) {
+    identical(self, old self)
+  }
+
   @obey(commands.parse(line)) catch e {
     match e {
       commands.Mistake(mistake) => [mistake.message]
@@ -61,6 +67,26 @@ fn Session.obey(edit self, command: Command) -> Lines {
   claim if command == :best_grain
       and biography.most_distinguished(@game.building.ledger.grains) is some(best) {
     succeeds and shows_record(result, @game, best, 1)
+  }
+
+  // Neither a refusal nor reading changes anything, not even what undo would do.
+  claim if fails or command is :look | :best_grain | :grain(_, _) | :help | :rules | :species {
+    identical(self, old self)
+  }
+
+  // An order is remembered with the game as it was, and undo brings back the latest such game.
+  claim if command is :order(order) { succeeds == (old @game).accepts(order) }
+  claim if command is :order(order) and succeeds {
+    (old @game).building.obeyed(order, @game.building)
+      and identical(@before_orders, old @before_orders + [old @game])
+  }
+
+  claim if command == :undo {
+    if (old @before_orders).is_empty() {
+      identical(self, old self)
+    } else {
+      identical(@before_orders + [@game], old @before_orders)
+    }
   }
 
   match command {
