@@ -1,4 +1,6 @@
-import ./plays { play_at_random }
+import ./model { Model }
+import ./plays { play_at_random, play_both }
+import ./weather { Rain }
 
 test "every letter takes one line" {
   species = each(Species.all)
@@ -28,4 +30,63 @@ test "a letter comes from a tenant, or from one who has just gone" (seed: u64, w
       expect resident == if has_gone { none } else { letter.species }
     }
   })
+}
+
+// Everything that the model gives anyone cause to write about.
+fn causes(plain: Model, last_rain: Rain?) -> List<Letter> {
+  var letters = plain.incidents.map(it => {
+    topic = Topic.from_name(it.fortune.name) else panic("each fortune is a topic")
+    Letter { flat: it.flat, species: it.species, topic }
+  })
+
+  for flat, lodger in plain.lodgers {
+    can_flower = model.price(lodger.species, flat) is not none
+    grievances = [
+      (Topic.hungry, lodger.fasts >= 4),
+      (Topic.overgrown, lodger.meals >= 10),
+      (Topic.shaded, can_flower and plain.upstairs(flat).any(it => it.meals >= 10)),
+      (Topic.wrong_light, not can_flower and lodger.species != :moss),
+      (Topic.drought, last_rain == :drought),
+    ]
+    topic = grievances.first_where(it => it.1)?.0 else :sundry
+    letters.push(Letter { flat, species: lodger.species, topic })
+  }
+
+  letters
+}
+
+fn is_printed_as(letter: Letter, line: Str) -> Bool {
+  choices = match letter.species {
+    :moss => from_moss(letter.topic)
+    :wisp => from_wisp(letter.topic)
+    :tank => from_tank(letter.topic)
+    :diva => from_diva(letter.topic)
+    :jewel => from_jewel(letter.topic)
+  }
+
+  choices.any(it => line == "{letter.flat.letter}, {letter.species.name}: \"{it}\"")
+}
+
+test "at most three letters are printed, each true of its writer, the most urgent first" (
+  seed: u64,
+  whim: u64,
+) {
+  _ = play_both(seed, whim, (game, plain) => {
+    var unheard = causes(plain, game.past_weather().last()?.rain)
+    lines = post_bag(game, 9)
+    for line in lines {
+      most_urgent = unheard.min_by(it => Int(it.topic))?.topic
+      heard = unheard.filter(it => it.topic == most_urgent and is_printed_as(it, line))
+      expect not heard.is_empty()
+      unheard.retain(it => it.topic != heard[0].topic and it.flat != heard[0].flat)
+    }
+
+    expect lines.size == 3 or (lines.size < 3 and unheard.is_empty())
+  })
+}
+
+test "the supplier gets a different letter in each dry season, and none in between" {
+  expect Set.of(List.filled_by(10, year => to_supplier(4 * year + 2))).size == 10
+  season = each(0..40)
+  expect to_supplier(season).size == if season % 4 == 2 { 1 } else { 0 }
 }
