@@ -28,7 +28,7 @@ The game's own `help`, `rules` and `species` pages (src/handbook.stet) give the 
 - A tenant is marked `!` after four seasons without a meal, two before it leaves.
 - Overgrown moss is torn off like anything else, and then gives no shelter in that storm.
 - When only some of the grains in a place move, those that landed first go first.
-- The dust forecast is 60% to 150% of the truth. The windward side that it names is always right.
+- The dust forecast is 60% to 150% of the truth, rounded down. The windward side that it names is always right.
 - The final verdict compares you with "the fig next door": the same tree and weather, with wisps in
   the crown, divas in the middle and jewels below, pruned when overgrown.
 - A service record lists postings, and leaves out the falls between them. If the final report's

@@ -40,11 +40,13 @@ pub data Weather {
 pub fn year(season: Size) -> Int { season / seasons_a_year + 1 }
 pub fn quarter(season: Size) -> Quarter { Quarter.all[season % seasons_a_year] }
 
-// Dust lands in the crown, the frog perches there, and the rain forecast is at most a step out.
+// Dust lands in the crown, and the frog perches there. The rain forecast is at most a step out, and
+// the dust forecast is 60% to 150% of the truth, rounded down.
 spec fn is_sound(sky: Weather) -> Bool {
   (every flat in sky.dust { flat.floor == :crown })
     and sky.frog_perch.floor == :crown
     and (Int(sky.forecast.rain) - Int(sky.rain)).abs() <= 1
+    and sky.dust.size * 60 / 100 <= sky.forecast.grains <= sky.dust.size * 150 / 100
 }
 
 pub fn decade(seed: u64) -> List<Weather> uses nothing {
@@ -66,6 +68,7 @@ pub fn decade(seed: u64) -> List<Weather> uses nothing {
 }
 
 fn draw_weather(edit rng: Rng, time_of_year: Quarter, side: Side, dust_percent: Int) -> Weather {
+  require dust_percent >= 0
   claim is_sound(result)
 
   rain = Rain.all[rng.weighted(time_of_year.rain_odds) else panic("the odds add up to ten")]
