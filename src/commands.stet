@@ -80,3 +80,18 @@ expect parse("next week") fails :unknown_command
 expect parse("prune") fails :prune_usage
 expect parse("grain of truth") fails :grain_usage
 expect parse("grain 1 2 3") fails :grain_usage
+
+test "a word can be cut to a letter, unless it throws a decade away" {
+  (word, rest) = each(
+    ("undo", ""),
+    ("next", ""),
+    ("look", ""),
+    ("rules", ""),
+    ("species", ""),
+    ("grain", ""),
+    ("grain", " 2"),
+    ("move", " a b"),
+  )
+  expect parse(word[..1] + rest) == parse(word + rest)
+  expect parse("q") fails :unknown_command
+}

@@ -101,3 +101,13 @@ test "each page fits one screen" {
   expect screen.fits(rules())
   expect screen.fits(applicants())
 }
+
+test "the page of species gives the numbers that the game is played by" {
+  expect applicants()[2..7] == [
+    "cushion moss           8                -  no floor at all",
+    "wisp bromeliad         2                3  crown",
+    "tank bromeliad         6                6  crown, bough, fork, trunk",
+    "diva orchid            3                4  bough, fork",
+    "jewel orchid           2                2  trunk, foot",
+  ]
+}

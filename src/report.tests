@@ -150,3 +150,21 @@ test "every figure in a season's report is the model's" (seed: u64, whim: u64) {
     expect lines[lines.size - 1].starts_with(if left == 0 { "No orders" } else { "{left} order" })
   })
 }
+
+test "a receipt names who went where, who won't flower there, and how much was dropped" {
+  // The moss in A holds two grains, and none lie loose there.
+  earlier = after_three_seasons().building
+  (order, wording) = each(
+    (Order.prune(:a), "The moss in A is cut back, and drops 2 grains."),
+    (:prune(:e), "The diva in E is cut back, and drops 1 grain."),
+    (:house(:wisp, :b), "A wisp bromeliad moves into B."),
+    (:house(:moss, :c), "A cushion moss moves into C. The wisp is evicted, and loses its deposit."),
+    (:move(:c, :k), "The wisp goes from C to K. It won't flower in that light."),
+    (
+      :move(:h, :j),
+      "The tank goes from H to J. The jewel goes from J to H. It won't flower in that light.",
+    ),
+  )
+
+  expect receipt(earlier, order).join(" ") == wording
+}

@@ -188,3 +188,10 @@ test "the longest receipts fit one screen: any two species, swapped between any 
     }
   }
 }
+
+test "each page of the handbook comes up under its own word" {
+  (word, title) =
+    each(("help", "NOTICE TO ALL"), ("rules", "HOUSE RULES"), ("species", "APPLICANTS"))
+  var session = Session(7)
+  expect session.answer(word)[0].starts_with("== {title} ")
+}
