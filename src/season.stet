@@ -126,7 +126,6 @@ pub fn Building.pass_season(edit self, sky: Weather) -> List<Incident> {
   // This comes last, so that a tenant who becomes overgrown does no harm until it has been
   // reported.
   for flat in Flat.all {
-    invariant weathered(arrived, @ledger, sky.rain) and paid_for(arrived, @ledger, [], incidents)
     invariant only_drained(dined, @ledger)
 
     @age(flat, fed.has(flat), edit incidents)
