@@ -115,6 +115,8 @@ pub fn Building.carry_out(edit self, order: Order) {
 }
 
 fn Building.house(edit self, species: Species, flat: Flat) {
+  claim if succeeds { (old self).obeyed(:house(species, flat), self) }
+
   if @tenant(flat)?.species == species { fail Refusal.already_there(species, flat) }
   @vacate(flat, :evicted)
   @tenants[flat] = Tenant { species }
@@ -122,6 +124,8 @@ fn Building.house(edit self, species: Species, flat: Flat) {
 
 // Whoever lives in `to` goes the other way. Each spills half of its grains, rounded up, as it goes.
 fn Building.move(edit self, from: Flat, to: Flat) {
+  claim if succeeds { (old self).obeyed(:move(from, to), self) }
+
   mover = @tenant(from) else fail Refusal.vacant(from)
   if from == to { fail Refusal.already_there(mover.species, to) }
 
@@ -139,6 +143,8 @@ fn Building.move(edit self, from: Flat, to: Flat) {
 }
 
 fn Building.prune(edit self, flat: Flat) {
+  claim if succeeds { (old self).obeyed(:prune(flat), self) }
+
   tenant = @tenant(flat) else fail Refusal.vacant(flat)
   @ledger.post_all(:dropped(flat, tenant.species, :pruned))
   @tenants[flat] = Tenant { ..tenant, growth: 0 }

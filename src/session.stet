@@ -30,7 +30,7 @@ fn Session.look(self) -> Lines {
 }
 
 pub fn Session.answer(edit self, line: Str) -> Lines {
-  // A line that isn't understood, or whose command is refused, changes nothing.
+  // A line that isn't understood, or an order that's refused, changes nothing.
   claim if commands.parse(line) fails _ { identical(self, old self) }
   claim if commands.parse(line) returns :order(order) and not (old @game).accepts(order) {
     identical(self, old self)
