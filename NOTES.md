@@ -33,5 +33,7 @@ The game's own `help`, `rules` and `species` pages (src/handbook.stet) give the 
   the crown, divas in the middle and jewels below, pruned when overgrown.
 - A service record lists postings, and leaves out the falls between them. If the final report's
   summary is too long for the screen it omits the middle, and says so. `grain` pages through it all.
+- A posting is dated by when it began. If its tenant was moved more than once, the record names only
+  the first flat and the last.
 - A season's report prints at most three letters, the most urgent first.
 - The game ends at `quit` or at the end of its input, and exits with 0. A bad seed exits with 2.

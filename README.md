@@ -32,22 +32,58 @@ the rest. A first season might go:
 Nothing is saved. `retry` starts the same decade again, and so does running it with the same seed.
 
 ## What's proved
-- The books balance. They have exactly as many grains as the seed's weather has landed so far, and
-  the loose, tenant, frog and ground figures add up to that.
+The proofs are about the game's state, and stop where it's put into words. They cover calls that
+return, so they don't rule out a crash.
+
+The books
+- They balance. They have exactly as many grains as the seed's weather has landed so far, and the
+  loose, tenant, frog and ground figures add up to that.
 - A grain's record starts in the Sahara, each entry starts where the last one ended, and no entry is
   ever changed, short of `undo` or `retry`. A grain's position is read from its record, and is never
   in a tenant who doesn't live there.
 - A grain never climbs or skips a floor unless the frog or a moved tenant carries it, and it never
-  leaves the ground.
-- The decade's weather depends on the seed alone, nothing that you type changes the seed, and `undo`
-  never goes back a season.
-- An order is accepted exactly when it makes sense and you have one left. One that's refused changes
-  nothing.
-- No grain has flowered more often than the most distinguished one.
+  leaves the ground. Only a move order carries a grain, and only between the two flats that it names.
+  The frog sets grains down only on the perch that the weather gives for that season, in the crown.
+
+Orders
+- An order is accepted exactly when it makes sense, you have one left and the decade isn't over. One
+  that's refused changes nothing, and nor does a line that isn't understood or a command that only reads.
+- An accepted order changes only the tenants that it names. A move keeps their growth and hunger, and
+  pruning resets only growth. The books get an entry, of the right kind and date, for each grain that
+  it evicts, prunes, spills or carries, and no others.
+- `undo` brings back exactly the game as it was before the latest order, and never goes back a season.
+
+Seasons
+- The decade's weather depends on the seed alone, and nothing that you type changes the seed. The rain
+  forecast is at most a step out, and the dust forecast is 60% to 150% of the truth, rounded down.
+- Each season's dust lands in the crown, on the flats that its weather gives.
+- No entry contradicts its season's rain. Nothing washes down in a drought, only bromeliads feed in a
+  drought and only moss in a storm, only a storm flushes or tears off, and leaks and the frog's meals
+  need showers or a downpour. That these do happen, and to how many grains, is only tested, except
+  that the frog never has more than two, and never goes without in such rain while a tank has any.
+- Each flowering that's counted was paid for in full, and no grain is spent on one that isn't counted.
+
+Reports
+- The most distinguished grain is the one that NOTES.md says, ties included.
+- Once its words are parsed, `grain N` is answered from grain N's record, and a bare `grain` from the
+  most distinguished grain's, if that page exists. How a record is told is only tested.
+- The final report and each page of a record have at most 23 lines. So do a season's report, if its
+  news wraps to at most five, and the reply to an order, if its receipt wraps to at most ten.
 
 ## What's only tested
-- What a season does: feeding, leaks, flowers, storms, the frog, growth and hunger, and that the
-  rain which does it is the rain that's reported.
-- That each flowering which is counted was paid for in grains.
-- The wording of reports, letters and service records, including the figures that they print.
-- That every report fits 80 columns by 24 rows.
+Most of these are compared over whole random decades with a plain model (src/model.tests and
+src/chronicle.tests), which shares none of the game's rules. It does use the game's weather.
+- The rest of what a season does: how much is eaten and leaked, how far the rain runs, when a tenant
+  flowers, shade, shelter, which tank the frog picks, growth and hunger, and which grains go first.
+- Every word of a service record, and the figures in a season's report and in the final report,
+  including the number of its grain and the fig's count.
+- That a letter is true of its writer, and that the most urgent come first.
+- That every reply fits 80 columns by 24 rows, beyond the heights above.
+- Reading commands, `retry`, the wording of receipts, and the verdict. The prose of the `help` and
+  `rules` pages isn't checked against the game.
+- How often the forecast is right, that the wind holds for a year, and that seed 7 keeps its weather
+  from one build to the next.
+
+## What's checked as it runs
+The game stops with a panic, and doesn't print something false, if it's asked to move more grains than
+a place has, or finds no grain to honor after ten years. No test has reached either.
