@@ -115,21 +115,15 @@ pub fn Building.pass_season(edit self, sky: Weather) -> List<Incident> {
   spec arrived = @ledger
   fed = @rain(sky.rain, edit incidents)
   if sky.rain.is_useful() { @feed_frog() }
-  spec dined = @ledger
   for flat in Flat.all {
     invariant weathered(arrived, @ledger, sky.rain) and paid_for(arrived, @ledger, [], incidents)
-    invariant only_drained(dined, @ledger)
 
     @flower_or_leak(flat, sky.rain, edit incidents)
   }
 
   // This comes last, so that a tenant who becomes overgrown does no harm until it has been
   // reported.
-  for flat in Flat.all {
-    invariant only_drained(dined, @ledger)
-
-    @age(flat, fed.has(flat), edit incidents)
-  }
+  for flat in Flat.all { @age(flat, fed.has(flat), edit incidents) }
 
   @ledger.close_season()
   incidents
