@@ -42,8 +42,8 @@ The books
   ever changed, short of `undo` or `retry`. A grain's position is read from its record, and is never
   in a tenant who doesn't live there.
 - A grain never climbs or skips a floor unless the frog or a moved tenant carries it, and it never
-  leaves the ground. Only a move order carries a grain, and only between the two flats that it names.
-  The frog sets grains down only on the perch that the weather gives for that season, in the crown.
+  leaves the ground. A tenant carries grains only on a move order, and only between the two flats
+  that it names. The frog sets grains down only in the crown, where that season's weather says.
 
 Orders
 - An order is accepted exactly when it makes sense, you have one left and the decade isn't over. One

@@ -1,4 +1,3 @@
-import arrays
 import ./chronicle { Chronicle, unwrapped }
 import ./plays { play_at_random, play_both }
 import ./weather
@@ -32,14 +31,24 @@ test "each verdict has its band" {
   expect verdict(count, 100).contains(word)
 }
 
+// Either it's all there, or it says where the middle was left out.
+fn expect_summary(lines: [Text], told: Chronicle) {
+  (start, end) = unwrapped(lines).cut_text(" ... (and so on: see the full record) ")
+  if end is some(rest) {
+    expect told.summary().starts_with(start) and told.summary().ends_with(rest)
+  } else {
+    expect start == told.summary()
+  }
+}
+
 test "the final report's figures, and its grain, are the model's" (seed: u64, whim: u64) {
   (game, model) = play_both(seed, whim, (_, _) => {})
   lines = final_report(game)
   count = model.flowerings.size
   par = rival.play(seed).flowerings.size
-  [wisp, tank, diva, jewel] = arrays.map([Species.wisp, :tank, :diva, :jewel], species => {
+  [wisp, tank, diva, jewel] = [Species.wisp, :tank, :diva, :jewel].map(species => {
     model.flowerings.count(it => it == species)
-  })
+  })[..] else panic("there are four")
 
   expect screen.fits(lines)
   expect lines[0].starts_with("== TEN YEARS' ACCOUNTS, SEED {seed} =")
@@ -56,13 +65,8 @@ test "the final report's figures, and its grain, are the model's" (seed: u64, wh
   told = Chronicle(model.specks[best - 1], skies)
   expect lines[6].starts_with("== YOUR MOST DISTINGUISHED GRAIN =")
   expect lines[6].ends_with("= no. {best} ==") and lines[7] == told.honors()
+  expect_summary(lines[8..lines.size - 2], told)
 
-  // Either it's all there, or it says where the middle was left out.
-  (start, end) =
-    unwrapped(lines[8..lines.size - 2]).cut_text(" ... (and so on: see the full record) ")
-  if end is some(rest) {
-    expect told.summary().starts_with(start) and told.summary().ends_with(rest)
-  } else {
-    expect start == told.summary()
-  }
+  // Few careers are too long for the screen, so this tries one with less room.
+  expect_summary(roll_of_honor(game, 5)[2..], told)
 }
