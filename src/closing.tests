@@ -1,5 +1,6 @@
 import ./chronicle { Chronicle, unwrapped }
 import ./plays { play_at_random, play_both }
+import ./tree { Flat }
 import ./weather
 
 test "the final report fits one screen" (seed: u64, whim: u64) {
@@ -69,4 +70,31 @@ test "the final report's figures, and its grain, are the model's" (seed: u64, wh
 
   // Few careers are too long for the screen, so this tries one with less room.
   expect_summary(roll_of_honor(game, 5)[2..], told)
+}
+
+// Tanks on every floor but the foot, pruned in turn. The frog gives their grains long careers.
+fn play_with_tanks(seed: u64) -> Game {
+  var game = Game(seed)
+  flats = Flat.all[..10]
+  for season in 0..weather.seasons {
+    for flat in flats {
+      game.give_order(:house(:tank, flat)) catch _ {}
+    }
+
+    for turn in 0..2 {
+      game.give_order(:prune(flats[(2 * season + turn) % 10])) catch _ {}
+    }
+
+    game.pass_season()
+  }
+
+  game
+}
+
+test "a summary that's too long for the screen isn't cut in the middle of a year" {
+  told = unwrapped(final_report(play_with_tanks(97)))
+  fourth_year = "Year 4 tank, briefly a frog, tank (flowered), tank (flowered), tank (flowered)"
+
+  expect told.contains(fourth_year) or not told.contains("Year 4")
+  expect told.contains("(and so on: see the full record) Year ")
 }
