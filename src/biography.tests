@@ -1,4 +1,4 @@
-import ./chronicle { Chronicle, unwrapped }
+import ./chronicle { Chronicle, rejoined, unwrapped }
 import ./ledger { Ledger }
 import ./plays { play_at_random, play_both }
 import ./species { Species }
@@ -130,4 +130,46 @@ test "the longest line that a posting can have fits the screen" {
   grain =
     grain_with([:absorbed(:a, species), :carried(:a, :k, species), :dropped(:k, species, mishap)])
   expect screen.fits(career(grain, weather.decade(7)))
+}
+
+// What a grain on A can do in a season, and be back there for the next.
+type Outing = rest | lodge | flower | frog
+
+fn Outing.events(self) -> List<Event> {
+  match self {
+    :rest => []
+    :lodge => [:absorbed(:a, :moss), :dropped(:a, :moss, :pruned)]
+    :flower =>
+      in_a_flower + [:absorbed(:e, :moss), :carried(:e, :a, :moss), :dropped(:a, :moss, :pruned)]
+    :frog => in_the_frog + [:returned(:a)]
+  }
+}
+
+test "a summary tells each year whole, or says that it's left out" (outings: [Outing; 40]) {
+  var ledger = Ledger()
+  ledger.land(:a)
+  for outing in outings {
+    for event in outing.events() { ledger.post(event, 1) }
+    ledger.close_season()
+  }
+
+  whole = summary(ledger.grains[0], 99)
+  years = rejoined(whole)
+  for room in 3..=whole.size {
+    lines = summary(ledger.grains[0], room)
+    expect lines.size <= room
+    if room == whole.size {
+      expect lines == whole
+      continue
+    }
+
+    told = rejoined(lines)
+    gap = told.find("...       (and so on: see the full record)")
+      else panic("something is left out")
+    ending = told[gap + 1..]
+    expect told[..gap] == years[..gap] and ending == years.last_items(ending.size)
+
+    // No year takes more than two lines, so there's no excuse for wasting two, or losing the end.
+    expect lines.size >= room - 1 and (room == 3 or not ending.is_empty())
+  }
 }

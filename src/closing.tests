@@ -32,11 +32,12 @@ test "each verdict has its band" {
   expect verdict(count, 100).contains(word)
 }
 
-// Either it's all there, or it says where the middle was left out.
+// Either it's all there, or it says where whole years were left out.
 fn expect_summary(lines: [Text], told: Chronicle) {
   (start, end) = unwrapped(lines).cut_text(" ... (and so on: see the full record) ")
   if end is some(rest) {
-    expect told.summary().starts_with(start) and told.summary().ends_with(rest)
+    expect told.summary().starts_with("{start} Year ") and told.summary().ends_with(rest)
+    expect rest.starts_with("Year ")
   } else {
     expect start == told.summary()
   }
