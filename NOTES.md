@@ -32,7 +32,8 @@ The game's own `help`, `rules` and `species` pages (src/handbook.stet) give the 
 - The final verdict compares you with "the fig next door": the same tree and weather, with wisps in
   the crown, divas in the middle and jewels below, pruned when overgrown.
 - A service record lists postings, and leaves out the falls between them. If the final report's
-  summary is too long for the screen it omits the middle, and says so. `grain` pages through it all.
+  summary is too long for the screen it omits whole years from the middle, and says so. `grain` pages
+  through it all.
 - A posting is dated by when it began. If its tenant was moved more than once, the record names only
   the first flat and the last.
 - A season's report prints at most three letters, the most urgent first.

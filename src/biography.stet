@@ -140,19 +140,27 @@ pub fn page(number: Int, grain: Grain, past: [Weather], page_number: Int) -> Lin
 }
 
 // The career in a few words for each posting, under the year in which the posting began. If even
-// that needs more than `room` lines, it leaves out the middle, and says so.
+// that needs more than `room` lines, it leaves out whole years from the middle, and says so.
 pub fn summary(grain: Grain, room: Int) -> Lines {
   require room >= 3
   claim result.size <= room
 
-  var lines: Lines = ["Long ago  lake bed"]
-  for year, postings in years_of_service(grain) {
-    lines += screen.paragraph(postings.join(", "), "Year {year}".pad_end(10))
+  origin: Lines = ["Long ago  lake bed"]
+  gap: Lines = ["...       (and so on: see the full record)"]
+  years = years_of_service(grain).map((year, postings) => {
+    screen.paragraph(postings.join(", "), "Year {year}".pad_end(10))
+  })
+
+  whole = origin + years.join([])
+  if whole.size <= room { return whole }
+  for kept in reverse 1..years.size {
+    early = years.first_items(kept / 2)
+    late = years.last_items(kept - kept / 2)
+    shortened = origin + early.join([]) + gap + late.join([])
+    if shortened.size <= room { return shortened }
   }
 
-  if lines.size <= room { return lines }
-  kept = (room - 1) / 2
-  lines[..kept] + ["...       (and so on: see the full record)"] + lines[lines.size - kept..]
+  origin + gap
 }
 
 fn years_of_service(grain: Grain) -> Map<Int, List<Text>> {

@@ -53,7 +53,13 @@ test "a career is told a posting at a time" {
     "Year 3    moss",
     "Year 4    the ground",
   ]
-  expect summary(grain, 4)
+  expect summary(grain, 4) == [
+    "Long ago  lake bed",
+    "Year 1    Atlantic crossing, moss, diva (flowered)",
+    "...       (and so on: see the full record)",
+    "Year 4    the ground",
+  ]
+  expect summary(grain, 3)
     == ["Long ago  lake bed", "...       (and so on: see the full record)", "Year 4    the ground"]
 }
 
