@@ -195,3 +195,11 @@ test "each page of the handbook comes up under its own word" {
   var session = Session(7)
   expect session.answer(word)[0].starts_with("== {title} ")
 }
+
+test "a record names the flat that a tenant was moved to and back from" {
+  var session = Session(7)
+  for line in ["next", "move A B", "move B A"] { _ = session.answer(line) }
+
+  expect session.answer("grain 14").last()
+    == "Year 1, Great Rains   Cushion moss in A, later in B, then A. Still in post."
+}
