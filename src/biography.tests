@@ -2,6 +2,7 @@ import ./chronicle { Chronicle, rejoined, unwrapped }
 import ./ledger { Ledger }
 import ./plays { play_at_random, play_both }
 import ./species { Species }
+import ./tree { Flat }
 
 // A grain that lands on A, and then has one of these events in each season.
 fn grain_with(events: [Event]) -> Grain {
@@ -115,7 +116,7 @@ fn compare_with_chronicle(seed: u64, whim: u64) {
   skies = weather.decade(seed)
   for at, grain in game.building.ledger.grains {
     told = Chronicle(model.specks[at], skies)
-    expect career(grain, game.past_weather()) == told.career
+    expect rejoined(career(grain, game.past_weather())) == told.career
     expect "{honors(grain)}." == told.honors()
     expect unwrapped(summary(grain, 99)) == told.summary()
   }
@@ -178,4 +179,22 @@ test "a summary tells each year whole, or says that it's left out" (outings: [Ou
     // No year takes more than two lines, so there's no excuse for wasting two, or losing the end.
     expect lines.size >= room - 1 and (room == 3 or not ending.is_empty())
   }
+}
+
+test "a record names every flat where a tenant had the grain, in order" (moves: List<Flat>) {
+  var ledger = Ledger(), visited: List<Flat> = [:a]
+  ledger.land(:a)
+  ledger.post(:absorbed(:a, :tank), 1)
+  for flat in moves {
+    here = visited[visited.size - 1]
+    if flat == here { continue }
+    ledger.post(:carried(here, flat, :tank), 1)
+    visited.push(flat)
+  }
+
+  // The first two lines are the lake bed and the crossing.
+  posting = career(ledger.grains[0], weather.decade(7))[2..]
+  words = unwrapped(posting).words().map(word => word.trim_chars(ascii_set(",.")))
+  expect words.filter_map(word => Flat.all.first_where(it => it.letter == word)) == visited
+  expect posting.all(line => screen.fits([line]))
 }

@@ -49,7 +49,8 @@ pub fn Chronicle.new(speck: Speck, skies: [Weather]) -> Chronicle {
         told.tenancies += 1
         moved = ""
       }
-      :carried(_, to, _) => moved = ", later in {to.name.upper_ascii()}"
+      :carried(_, to, _) =>
+        moved += (if moved == "" { ", later in " } else { ", then " }) + to.name.upper_ascii()
       :leaked(_, _) => told.finish("{moved}. Leaked.")
       :flowered(_, _) => {
         told.finish("{moved}. FLOWERED.")

@@ -102,7 +102,7 @@ fn Session.expect_record(edit self, first: Str, number: Int, told: Chronicle) {
     _ = career.pop()
   }
 
-  expect career == told.career
+  expect chronicle.rejoined(career) == told.career
 }
 
 test "each grain's number brings up that grain's record" (seed: u64, whim: u64) {
