@@ -34,7 +34,6 @@ The game's own `help`, `rules` and `species` pages (src/handbook.stet) give the 
 - A service record lists postings, and leaves out the falls between them. If the final report's
   summary is too long for the screen it omits whole years from the middle, and says so. `grain` pages
   through it all.
-- A posting is dated by when it began. If its tenant was moved more than once, the record names only
-  the first flat and the last.
+- A posting is dated by when it began, and names every flat that its tenant carried the grain to.
 - A season's report prints at most three letters, the most urgent first.
 - The game ends at `quit` or at the end of its input, and exits with 0. A bad seed exits with 2.

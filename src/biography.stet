@@ -49,9 +49,9 @@ pub fn honors(grain: Grain) -> Text {
 
 const date_width = 22
 
-// One line for each posting. The falls from one posting to the next are left out.
+// A paragraph for each posting. The falls from one posting to the next are left out.
 pub fn career(grain: Grain, past: [Weather]) -> Lines {
-  var lines: Lines = [line("Long ago", "A diatom. Then lake bed, in Chad, for some 6,000 years.")]
+  var lines = headed("Long ago", "A diatom. Then lake bed, in Chad, for some 6,000 years.")
   for at, entry in grain.record {
     later = grain.record[at + 1..]
     text = match entry.event {
@@ -63,26 +63,26 @@ pub fn career(grain: Grain, past: [Weather]) -> Lines {
       else => continue
     }
 
-    lines.push(dated(entry.season, text))
+    lines += dated(entry.season, text)
   }
 
   match grain.place() {
     :ground => {
       season = grain.record[grain.record.size - 1].season
-      lines.push(dated(season, "Reached the ground, and retired from public life."))
+      lines += dated(season, "Reached the ground, and retired from public life.")
     }
-    :loose(flat) => lines.push(line("At present", "Lying loose on {flat.letter}, between posts."))
+    :loose(flat) => lines += headed("At present", "Lying loose on {flat.letter}, between posts.")
     :tenant(_, _) | :frog | :sahara => {}
   }
 
   lines
 }
 
-fn dated(season: Size, text: Str) -> Text {
-  line("Year {weather.year(season)}, {weather.quarter(season).title}", text)
+fn dated(season: Size, text: Str) -> Lines {
+  headed("Year {weather.year(season)}, {weather.quarter(season).title}", text)
 }
 
-fn line(when: Str, text: Str) -> Text { when.pad_end(date_width) + text }
+fn headed(when: Str, text: Str) -> Lines { screen.paragraph(text, when.pad_end(date_width)) }
 
 fn capitalized(title: Str) -> Text { title[..1].upper_ascii() + title[1..] }
 
@@ -91,7 +91,11 @@ fn rest_of_tenancy(later: [Entry]) -> Text {
   var moved = ""
   for entry in later {
     match entry.event {
-      :carried(_, to, _) => moved = ", later in {to.letter}"
+      :carried(_, to, _) => moved += if moved.is_empty() {
+        ", later in {to.letter}"
+      } else {
+        ", then {to.letter}"
+      }
       :flowered(_, _) => return "{moved}. FLOWERED."
       :leaked(_, _) => return "{moved}. Leaked."
       :dropped(_, _, why) => return "{moved}. {mishap_name(why)}."

@@ -76,17 +76,18 @@ test "the most distinguished grain has the most flowerings, then frogs, then sen
 test "a career tells of every flower and frog, and ends where the grain is" (seed: u64, whim: u64) {
   game = play_at_random(seed, whim, _ => {})
   for grain in game.building.ledger.grains {
-    lines = career(grain, game.past_weather())
+    printed = career(grain, game.past_weather())
+    lines = rejoined(printed)
     expect lines.count(it => it.ends_with("FLOWERED.")) == flowerings(grain)
     expect lines.count(it => it.contains("a frog")) == spells_as_frog(grain)
-    expect lines.all(it => screen.fits([it]))
+    expect printed.all(it => screen.fits([it]))
 
     last = lines[lines.size - 1]
     match grain.place() {
       :ground => expect last.contains("Reached the ground")
       :loose(flat) => expect last.contains("Lying loose on {flat.letter}")
       :tenant(flat, species) => expect last.contains(capitalized(species.title))
-        and last.ends_with("in {flat.letter}. Still in post.")
+        and last.ends_with(" {flat.letter}. Still in post.")
       :frog => expect last.ends_with("Currently a frog.")
       :sahara => panic("it has landed")
     }
@@ -132,7 +133,7 @@ test "every mishap is told as what it was" {
   compare_with_chronicle(seed, seed)
 }
 
-test "the longest line that a posting can have fits the screen" {
+test "the longest posting with one move fits the screen" {
   (species, mishap) = (each(Species.all), each(Mishap.all))
   grain =
     grain_with([:absorbed(:a, species), :carried(:a, :k, species), :dropped(:k, species, mishap)])
