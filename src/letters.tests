@@ -1,3 +1,4 @@
+import ./building { Order }
 import ./model { Model }
 import ./plays { play_at_random, play_both }
 import ./weather { Rain }
@@ -89,4 +90,30 @@ test "the supplier gets a different letter in each dry season, and none in betwe
   expect Set.of(List.filled_by(10, year => to_supplier(4 * year + 2))).size == 10
   season = each(0..40)
   expect to_supplier(season).size == if season % 4 == 2 { 1 } else { 0 }
+}
+
+// Seed 7's fifth season is a storm, which flushes the wisp in C.
+fn wisp_letters_after(order: Order) -> Lines {
+  var game = Game(7)
+  game.give_order(:house(:wisp, :c))
+  for _ in 0..5 { game.pass_season() }
+  game.give_order(order)
+  post_bag(game, 9).filter(line => line.contains(", wisp: "))
+}
+
+test "a tenant who has been moved writes once, from its new flat, and one who's evicted doesn't" {
+  expect wisp_letters_after(:move(:c, :d))
+    == ["D, wisp: \"Had savings. Had a storm. Have a view.\""]
+  expect wisp_letters_after(:house(:moss, :c)).is_empty()
+}
+
+test "a newcomer is heard, though the flat's last tenant has just written to say goodbye" {
+  var game = Game(7)
+  for _ in 0..6 { game.pass_season() }
+  game.give_order(:house(:jewel, :h))
+
+  expect post_bag(game, 2) == [
+    "H, tank: \"I am closing the pool. You may tell the larvae yourself.\"",
+    "H, jewel: \"It's awfully bright. Might I have the trunk, or the foot?\"",
+  ]
 }
