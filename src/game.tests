@@ -85,7 +85,7 @@ fn expect_same_tenants(game: Game, model: Model) {
       meals: it.growth,
       fasts: it.seasons_unfed,
       is_in_flower: it.has_just_flowered,
-    }) == model.lodgers.get(flat)
+    }) == model.lodgers.get(flat).map(it => Lodger { ..it, is_rinsed: false })
   }
 
   for fortune in Fortune.all {

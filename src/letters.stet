@@ -42,6 +42,12 @@ pub fn post_bag(game: Game, room: Int) -> Lines {
 }
 
 fn all_letters(game: Game) -> List<Letter> {
+  // Unless it says goodbye, a letter is from someone who lives at the address on it.
+  claim every letter in result {
+    letter.topic is :torn_off | :starved
+      or game.building.tenant(letter.flat)?.species == letter.species
+  }
+
   var letters = game.incidents.map(it => {
     Letter { flat: it.flat, species: it.species, topic: topic_of(it.fortune) }
   })

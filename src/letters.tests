@@ -20,15 +20,21 @@ test "a tenant on the wrong floor is heard first, and the rest as there's room" 
   expect post_bag(game, 0).is_empty()
 }
 
+fn says_goodbye(letter: Letter) -> Bool { letter.topic == :torn_off or letter.topic == :starved }
+
 test "a letter comes from a tenant, or from one who has just gone" (seed: u64, whim: u64) {
   _ = play_at_random(seed, whim, game => {
-    // Letters are read at the start of a season, before any order.
-    if game.orders_left < 3 { return }
     for letter in all_letters(game) {
       resident = game.building.tenant(letter.flat)?.species
-      has_gone =
-        game.incidents.any(it => it.flat == letter.flat and it.fortune is :torn_off | :starved)
-      expect resident == if has_gone { none } else { letter.species }
+      if says_goodbye(letter) {
+        // Only an order can have filled the flat again.
+        expect resident is none or game.orders_left < 3
+        expect game.incidents.any(it => {
+          (it.flat, it.species, it.fortune.name) == (letter.flat, letter.species, letter.topic.name)
+        })
+      } else {
+        expect resident == letter.species
+      }
     }
   })
 }
@@ -40,7 +46,16 @@ fn causes(plain: Model, last_rain: Rain?) -> List<Letter> {
     Letter { flat: it.flat, species: it.species, topic }
   })
 
+  letters.retain(it => says_goodbye(it))
   for flat, lodger in plain.lodgers {
+    if lodger.is_in_flower {
+      letters.push(Letter { flat, species: lodger.species, topic: :flowered })
+    }
+
+    if lodger.is_rinsed {
+      letters.push(Letter { flat, species: lodger.species, topic: :battered })
+    }
+
     can_flower = model.price(lodger.species, flat) is not none
     grievances = [
       (Topic.hungry, lodger.fasts >= 4),
@@ -79,7 +94,8 @@ test "at most three letters are printed, each true of its writer, the most urgen
       most_urgent = unheard.min_by(it => Int(it.topic))?.topic
       heard = unheard.filter(it => it.topic == most_urgent and is_printed_as(it, line))
       expect not heard.is_empty()
-      unheard.retain(it => it.topic != heard[0].topic and it.flat != heard[0].flat)
+      writer = (heard[0].flat, says_goodbye(heard[0]))
+      unheard.retain(it => it.topic != heard[0].topic and (it.flat, says_goodbye(it)) != writer)
     }
 
     expect lines.size == 3 or (lines.size < 3 and unheard.is_empty())

@@ -10,7 +10,14 @@ import ./weather { Rain, Weather }
 
 pub type Spot = loose(Flat) | held(Flat) | frog | ground
 pub data Speck { spot: Spot, diary: List<Entry> }
-pub data Lodger { species: Species, meals: Int = 0, fasts: Int = 0, is_in_flower: Bool = false }
+
+pub data Lodger {
+  species: Species,
+  meals: Int = 0,
+  fasts: Int = 0,
+  is_in_flower: Bool = false,
+  is_rinsed: Bool = false,
+}
 
 pub data Model {
   season: Size = 0,
@@ -137,6 +144,7 @@ fn Model.trade(edit self, one: Flat, other: Flat) {
 pub fn Model.pass_season(edit self, sky: Weather) {
   is_mild = sky.rain == :showers or sky.rain == :downpour
   @incidents.clear()
+  for flat in @occupied() { @lodgers[flat].is_rinsed = false }
 
   // 1. Dust, and what the frog brings back.
   @shift(:frog, :loose(sky.frog_perch), :returned(sky.frog_perch))
@@ -221,6 +229,7 @@ fn Model.blow(edit self) {
     is_sheltered = @lodgers[flat].species == :moss or @upstairs(flat).any(it => it.species == :moss)
     if not is_sheltered and @count(:held(flat)) > 0 {
       @note(flat, :battered)
+      @lodgers[flat].is_rinsed = true
       @shake(flat, :battered)
     }
   }
