@@ -35,5 +35,6 @@ The game's own `help`, `rules` and `species` pages (src/handbook.stet) give the 
   summary is too long for the screen it omits whole years from the middle, and says so. `grain` pages
   through it all.
 - A posting is dated by when it began, and names every flat that its tenant carried the grain to.
-- A season's report prints at most three letters, the most urgent first.
+- A season's report prints at most three letters, the most urgent first, and no topic or writer twice.
+  A tenant writes from the flat that it's in now. One that's torn off or starved out may say goodbye.
 - The game ends at `quit` or at the end of its input, and exits with 0. A bad seed exits with 2.

@@ -11,9 +11,9 @@ pub const leaves_after = 6
 
 pub data Tenant {
   species: Species,
-  growth: Size = 0,         // seasons in which it has fed since it was housed or pruned
-  seasons_unfed: Size = 0,  // in a row
-  has_just_flowered: Bool = false,
+  growth: Size = 0,          // seasons in which it has fed since it was housed or pruned
+  seasons_unfed: Size = 0,   // in a row
+  fortune: Fortune? = none,  // what befell it last season, wherever it lived then
 }
 
 pub fn Tenant.is_overgrown(self) -> Bool { @growth >= overgrown_after }
@@ -66,7 +66,7 @@ pub spec fn Building.tenant_after(self, order: Order, flat: Flat) -> Tenant? {
       species,
       growth: 0,
       seasons_unfed: 0,
-      has_just_flowered: false,
+      fortune: none,
     }
     :move(from, to) if flat == to => @tenants.get(from)
     :move(from, to) if flat == from => @tenants.get(to)

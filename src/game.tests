@@ -84,8 +84,9 @@ fn expect_same_tenants(game: Game, model: Model) {
       species: it.species,
       meals: it.growth,
       fasts: it.seasons_unfed,
-      is_in_flower: it.has_just_flowered,
-    }) == model.lodgers.get(flat).map(it => Lodger { ..it, is_rinsed: false })
+      is_in_flower: it.fortune == :flowered,
+      is_rinsed: it.fortune == :battered,
+    }) == model.lodgers.get(flat)
   }
 
   for fortune in Fortune.all {

@@ -21,6 +21,13 @@ type Topic =
 
 data Letter { flat: Flat, species: Species, topic: Topic }
 
+fn Letter.is_farewell(self) -> Bool { @topic is :torn_off | :starved }
+
+// A farewell may come from a flat that has since been let to someone else.
+fn Letter.has_same_writer(self, other: Letter) -> Bool {
+  @flat == other.flat and @is_farewell() == other.is_farewell()
+}
+
 const most_letters = 3
 
 // Prints the most urgent letters that fit in `room` lines, with no topic or writer twice.
@@ -29,7 +36,7 @@ pub fn post_bag(game: Game, room: Int) -> Lines {
 
   var lines = Lines(), printed = List<Letter>()
   for letter in all_letters(game) {
-    if printed.any(it => it.topic == letter.topic or it.flat == letter.flat) { continue }
+    if printed.any(it => it.topic == letter.topic or it.has_same_writer(letter)) { continue }
     choices = wordings(letter.species, letter.topic)
     wording = choices[(game.season() + Int(letter.flat)) % choices.size]
     text = screen.paragraph("\"{wording}\"", "{letter.flat.letter}, {letter.species.name}: ")
@@ -48,13 +55,24 @@ fn all_letters(game: Game) -> List<Letter> {
       or game.building.tenant(letter.flat)?.species == letter.species
   }
 
-  var letters = game.incidents.map(it => {
-    Letter { flat: it.flat, species: it.species, topic: topic_of(it.fortune) }
-  })
+  var letters = List<Letter>()
+  for incident in game.incidents {
+    letter = Letter {
+      flat: incident.flat,
+      species: incident.species,
+      topic: topic_of(incident.fortune),
+    }
+
+    if letter.is_farewell() { letters.push(letter) }
+  }
 
   for flat in Flat.all {
     tenant = game.building.tenant(flat) else continue
-    letters.push(Letter { flat, species: tenant.species, topic: grievance(game, flat, tenant) })
+    species = tenant.species
+    letters.push(Letter { flat, species, topic: grievance(game, flat, tenant) })
+    if tenant.fortune is some(fortune) {
+      letters.push(Letter { flat, species, topic: topic_of(fortune) })
+    }
   }
 
   // Among equals, a different flat is heard first each season.

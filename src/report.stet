@@ -86,7 +86,7 @@ fn cell(game: Game, flat: Flat) -> Text {
   var text = "{flat.letter} "
   if game.building.tenant(flat) is some(tenant) {
     text += tenant.species.name
-    if tenant.has_just_flowered { text += "*" }
+    if tenant.fortune == :flowered { text += "*" }
     if tenant.is_overgrown() { text += "#" }
     if tenant.is_about_to_leave() { text += "!" }
     text += " {game.building.held(flat)}"

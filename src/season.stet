@@ -214,15 +214,12 @@ fn Building.flower_or_leak(edit self, flat: Flat, rain: Rain, edit incidents: Li
   claim only_drained(old @ledger, @ledger)
   claim weathered(old @ledger, @ledger, rain)
 
-  tenant = @tenant(flat) else return
-  species = tenant.species
-  @tenants[flat] = Tenant { ..tenant, has_just_flowered: false }
+  Tenant { species, .. } = @tenant(flat) else return
   if species.bloom() is some(bloom)
       and bloom.suits(flat.floor)
       and not @is_shaded(flat)
       and @held(flat) >= bloom.cost {
     @ledger.post(:flowered(flat, species), bloom.cost)
-    @tenants[flat] = Tenant { ..tenant, has_just_flowered: true }
     incidents.push(Incident { flat, species, fortune: :flowered })
   } else if rain.is_useful() {
     @ledger.post(:leaked(flat, species), @held(flat) / leaks_one_in)
@@ -235,10 +232,13 @@ fn Building.age(edit self, flat: Flat, has_fed: Bool, edit incidents: List<Incid
   claim every rain: Rain { weathered(old @ledger, @ledger, rain) }
 
   tenant = @tenant(flat) else return
+
+  // A tenant who's still here has had at most one fortune, since a flushed one can't flower.
+  fortune = incidents.first_where(it => it.flat == flat)?.fortune
   if has_fed {
-    @tenants[flat] = Tenant { ..tenant, growth: tenant.growth + 1, seasons_unfed: 0 }
+    @tenants[flat] = Tenant { ..tenant, fortune, growth: tenant.growth + 1, seasons_unfed: 0 }
   } else if tenant.seasons_unfed + 1 < leaves_after {
-    @tenants[flat] = Tenant { ..tenant, seasons_unfed: tenant.seasons_unfed + 1 }
+    @tenants[flat] = Tenant { ..tenant, fortune, seasons_unfed: tenant.seasons_unfed + 1 }
   } else {
     @vacate(flat, :abandoned)
     incidents.push(Incident { flat, species: tenant.species, fortune: :starved })
