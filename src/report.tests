@@ -168,3 +168,8 @@ test "a receipt names who went where, who won't flower there, and how much was d
 
   expect receipt(earlier, order).join(" ") == wording
 }
+
+test "a newcomer's bad light isn't blamed on the tenant who's evicted" {
+  expect receipt(after_three_seasons().building, :house(:diva, :c)).join(" ")
+    == "A diva orchid moves into C. It won't flower in that light. The wisp is evicted, and loses its deposit."
+}
