@@ -1,6 +1,7 @@
+import random
 import ./chronicle
 import ./model { Model }
-import ./plays { play_at_random, play_both }
+import ./plays { play_at_random, play_both, random_order }
 import ./weather { Weather }
 
 test "every season's report fits one screen" (seed: u64, whim: u64) {
@@ -172,4 +173,40 @@ test "a receipt names who went where, who won't flower there, and how much was d
 test "a newcomer's bad light isn't blamed on the tenant who's evicted" {
   expect receipt(after_three_seasons().building, :house(:diva, :c)).join(" ")
     == "A diva orchid moves into C. It won't flower in that light. The wisp is evicted, and loses its deposit."
+}
+
+// A sentence about a tenant begins with "A" or "The", and then names it.
+fn subject(sentence: Str) -> Species? {
+  Species.all.first_where(
+    it => sentence.starts_with("A {it.title} ") or sentence.starts_with("The {it.name} ")
+  )
+}
+
+test "a warning about the light comes straight after the tenant that it's true of" (seed: u64) {
+  var building = Game(seed).building, rng = random.new(seed)
+  for _ in 0..100 {
+    order = random_order(edit rng)
+    earlier = copy building
+    building.carry_out(order) catch _ { continue }
+    arrivals: List<Flat> = match order {
+      :house(_, flat) => [flat]
+      :move(from, to) => [to, from]
+      :prune(_) => []
+    }
+
+    misplaced = arrivals.filter_map(flat => {
+      species = try building.tenant(flat)?.species
+      if species != :moss and model.price(species, flat) is none { species } else { none }
+    })
+
+    sentences = receipt(earlier, order).join(" ").split_text(". ").list()
+    var warned_of = List<Species>()
+    for at, sentence in sentences {
+      if sentence.starts_with("It won't flower") {
+        warned_of.push(subject(sentences[at - 1]) else panic("\"it\" is a tenant"))
+      }
+    }
+
+    expect warned_of == misplaced
+  }
 }
