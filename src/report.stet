@@ -134,12 +134,12 @@ fn forecast_line(forecast: Forecast) -> Text {
 pub fn receipt(earlier: Building, order: Order) -> Lines {
   screen.paragraph(match order {
     :house(species, flat) => {
-      var text = "A {species.title} moves into {flat.letter}."
+      var text = "A {species.title} moves into {flat.letter}.{light_warning(species, flat)}"
       if earlier.tenant(flat) is some(evicted) {
         text += " The {evicted.species.name} is evicted, and loses its deposit."
       }
 
-      text + light_warning(species, flat)
+      text
     }
     :move(from, to) => {
       var text = moving_notice(earlier, from, to)

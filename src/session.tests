@@ -11,8 +11,8 @@ test "an order is acknowledged, and the tree is drawn again" {
   reply = session.answer("house jewel A")
 
   expect reply[..2] == [
-    "A jewel orchid moves into A. The moss is evicted, and loses its deposit. It",
-    "won't flower in that light.",
+    "A jewel orchid moves into A. It won't flower in that light. The moss is evicted,",
+    "and loses its deposit.",
   ]
   expect reply[3].starts_with("crown A jewel 0 ")
     and reply[reply.size - 1].starts_with("2 orders left")
