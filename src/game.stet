@@ -59,6 +59,7 @@ pub type Refusal = term_is_over | out_of_orders
 // The tree comes with three sitting tenants, to show how it's done.
 pub fn Game.new(seed: u64) -> Game {
   claim result.seed == seed and result.season() == 0 and result.flowerings.is_empty()
+  claim result.orders_left == 3
 
   var inherited = Building()
   for order in [Order.house(:moss, :a), :house(:diva, :e), :house(:tank, :h)] {

@@ -5,6 +5,7 @@ import ./closing
 import ./commands { Command }
 import ./game { Game }
 import ./handbook
+import ./ledger
 import ./report
 import ./screen { Lines }
 
@@ -30,11 +31,10 @@ fn Session.look(self) -> Lines {
 }
 
 pub fn Session.answer(edit self, line: Str) -> Lines {
-  // A line that isn't understood, or an order that's refused, changes nothing.
+  // A line that isn't understood changes nothing.
   claim if commands.parse(line) fails _ { identical(self, old self) }
-  claim if commands.parse(line) returns :order(order) and not (old @game).accepts(order) {
-    identical(self, old self)
-  }
+  claim if commands.parse(line) returns command { takes_effect(command, old self, self) }
+  claim if commands.parse(line) returns command { shows_grain_asked_for(command, @game, result) }
 
   @obey(commands.parse(line)) catch e {
     match e {
@@ -58,36 +58,50 @@ spec fn shows_record(reply: Lines, game: Game, at: Int, page: Int) -> Bool {
   }
 }
 
-fn Session.obey(edit self, command: Command) -> Lines {
-  // The player is shown the grain that was asked for, or with no number, the most distinguished.
-  claim if command is :grain(number, page) {
-    succeeds and shows_record(result, @game, number - 1, page)
-  }
-
-  claim if command == :best_grain
-      and biography.most_distinguished(@game.building.ledger.grains) is some(best) {
-    succeeds and shows_record(result, @game, best, 1)
-  }
-
-  // Neither a refusal nor reading changes anything, not even what undo would do.
-  claim if fails or command is :look | :best_grain | :grain(_, _) | :help | :rules | :species {
-    identical(self, old self)
-  }
-
-  // An order is remembered with the game as it was, and undo brings back the latest such game.
-  claim if command is :order(order) { succeeds == (old @game).accepts(order) }
-  claim if command is :order(order) and succeeds {
-    (old @game).building.obeyed(order, @game.building)
-      and identical(@before_orders, old @before_orders + [old @game])
-  }
-
-  claim if command == :undo {
-    if (old @before_orders).is_empty() {
-      identical(self, old self)
-    } else {
-      identical(@before_orders + [@game], old @before_orders)
+// The player is shown the grain that was asked for, or with no number, the most distinguished.
+spec fn shows_grain_asked_for(command: Command, game: Game, reply: Lines) -> Bool {
+  match command {
+    :grain(number, page) => shows_record(reply, game, number - 1, page)
+    :best_grain => if biography.most_distinguished(game.building.ledger.grains) is some(best) {
+      shows_record(reply, game, best, 1)
     }
+    else => true
   }
+}
+
+// Whether `later` is the session after this command. Neither a refusal nor reading changes
+// anything, not even what undo would do, and only undo and retry take anything out of the books.
+spec fn takes_effect(command: Command, earlier: Session, later: Session) -> Bool {
+  (was, now) = (earlier.game, later.game)
+  match command {
+    // An order is remembered with the game as it was, and undo brings back the latest such game.
+    :order(order) if was.accepts(order) => was.building.obeyed(order, now.building)
+      and ledger.continues(was.building.ledger, now.building.ledger)
+      and now.orders_left == was.orders_left - 1
+      and now.season() == was.season()
+      and now.flowerings == was.flowerings
+      and identical(later.before_orders, earlier.before_orders + [was])
+    :undo if not earlier.before_orders.is_empty() =>
+      identical(later.before_orders + [now], earlier.before_orders)
+    :next if not was.is_over() => now.season() == was.season() + 1
+      and now.orders_left == 3
+      and ledger.continues(was.building.ledger, now.building.ledger)
+    :retry => now.season() == 0 and now.orders_left == 3 and now.flowerings.is_empty()
+    :quit => identical(now, was)
+    else => identical(later, earlier)
+  }
+}
+
+fn Session.obey(edit self, command: Command) -> Lines {
+  claim takes_effect(command, old self, self)
+  claim if fails { identical(self, old self) }
+  claim if succeeds {
+    shows_grain_asked_for(command, @game, result)
+  } else {
+    command is :order(_) | :next
+  }
+
+  claim if command is :order(order) { succeeds == (old @game).accepts(order) }
 
   match command {
     :order(order) => @give_order(order)
