@@ -54,19 +54,22 @@ Orders
 - `undo` brings back exactly the game as it was before the latest order, and never goes back a season.
 
 Seasons
+- `next` passes exactly one season, until there have been forty. Each season starts with three orders.
 - The decade's weather depends on the seed alone, and nothing that you type changes the seed. The rain
   forecast is at most a step out, and the dust forecast is 60% to 150% of the truth, rounded down.
 - Each season's dust lands in the crown, on the flats that its weather gives.
 - No entry contradicts its season's rain. Nothing washes down in a drought, only bromeliads feed in a
   drought and only moss in a storm, only a storm flushes or tears off, and leaks and the frog's meals
   need showers or a downpour. That these do happen, and to how many grains, is only tested, except
-  that the frog never has more than two, and never goes without in such rain while a tank has any.
+  that the frog never has more than two, and never ends such a season with none while a tank has any.
 - Each flowering that's counted was paid for in full, and no grain is spent on one that isn't counted.
 
 Reports
-- The most distinguished grain is the one that NOTES.md says, ties included.
+- Grains are ranked for distinction as NOTES.md says, ties included. Counting each one's flowerings,
+  frogs and tenancies is only tested.
 - Once its words are parsed, `grain N` is answered from grain N's record, and a bare `grain` from the
   most distinguished grain's, if that page exists. How a record is told is only tested.
+- Unless a letter is a farewell, the species that signs it lives in the flat that it's from.
 - The final report and each page of a record have at most 23 lines. So do a season's report, if its
   news wraps to at most five, and the reply to an order, if its receipt wraps to at most ten.
 
@@ -74,10 +77,12 @@ Reports
 Most of these are compared over whole random decades with a plain model (src/model.tests and
 src/chronicle.tests), which shares none of the game's rules. It does use the game's weather.
 - The rest of what a season does: how much is eaten and leaked, how far the rain runs, when a tenant
-  flowers, shade, shelter, which tank the frog picks, growth and hunger, and which grains go first.
+  flowers, shade, shelter, which tank the frog picks, growth and hunger, who is torn off or starved
+  out, and which grains go first.
 - Every word of a service record, and the figures in a season's report and in the final report,
   including the number of its grain and the fig's count.
-- That a letter is true of its writer, and that the most urgent come first.
+- That a letter's topic is true of its writer, and that the most urgent come first.
+- That a summary which is too long for the screen leaves out only whole years.
 - That every reply fits 80 columns by 24 rows, beyond the heights above.
 - Reading commands, `retry`, the wording of receipts, and the verdict. The prose of the `help` and
   `rules` pages isn't checked against the game.
