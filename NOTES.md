@@ -5,6 +5,14 @@
 - How many plants are "a few"? Three orders a season, in four seasons a year.
 - Which grain is "most distinguished"? The one spent on the most flowerings. Ties go to more spells
   as a frog, then to more tenancies, then to the earlier arrival.
+- Should a record date a flowering? It dates a posting only by when it began, so "Year 1, Late Rains ...
+  FLOWERED" may be a flower that came seasons later, even in another year. A second date would settle
+  it, and make records longer.
+- May a forecast be impossible? The Great Rains never have a drought and the Dry Season never has a
+  storm, but either can be forecast (seed 7, year 8), and is then always wrong. Ruling that out would
+  change the forecasts of existing seeds.
+- Should the fortieth season be reported? The last `next` goes straight to the final report, so that
+  season's rain and news are never shown, though its flowerings count. They'd take rows from the summary.
 
 ## Rules that must always hold
 1. The books balance. Every grain that has landed is in exactly one place: loose on a branch, in a
@@ -27,6 +35,7 @@ The game's own `help`, `rules` and `species` pages (src/handbook.stet) give the 
 - Moving a tenant resets neither its growth nor its hunger. Pruning resets only its growth.
 - A tenant is marked `!` after four seasons without a meal, two before it leaves.
 - Overgrown moss is torn off like anything else, and then gives no shelter in that storm.
+- Of two stocked tanks on the lowest floor that has any, the frog picks the one further right.
 - When only some of the grains in a place move, those that landed first go first.
 - The dust forecast is 60% to 150% of the truth, rounded down. The windward side that it names is always right.
 - The final verdict compares you with "the fig next door": the same tree and weather, with wisps in
@@ -34,7 +43,7 @@ The game's own `help`, `rules` and `species` pages (src/handbook.stet) give the 
 - A service record lists postings, and leaves out the falls between them. If the final report's
   summary is too long for the screen it omits whole years from the middle, and says so. `grain` pages
   through it all.
-- A posting is dated by when it began, and names every flat that its tenant carried the grain to.
+- A posting names every flat that its tenant carried the grain to.
 - A season's report prints at most three letters, the most urgent first, and no topic or writer twice.
   A tenant writes from the flat that it's in now. One that's torn off or starved out may say goodbye.
 - The game ends at `quit` or at the end of its input, and exits with 0. A bad seed exits with 2.
