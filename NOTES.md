@@ -8,11 +8,6 @@
 - Should a record date a flowering? It dates a posting only by when it began, so "Year 1, Late Rains ...
   FLOWERED" may be a flower that came seasons later, even in another year. A second date would settle
   it, and make records longer.
-- May a forecast be impossible? The Great Rains never have a drought and the Dry Season never has a
-  storm, but either can be forecast (seed 7, year 8), and is then always wrong. Ruling that out would
-  change the forecasts of existing seeds.
-- Should the fortieth season be reported? The last `next` goes straight to the final report, so that
-  season's rain and news are never shown, though its flowerings count. They'd take rows from the summary.
 
 ## Rules that must always hold
 1. The books balance. Every grain that has landed is in exactly one place: loose on a branch, in a
@@ -24,6 +19,8 @@
 4. The same seed gives me the same dust, rain and forecasts, whatever I decide.
 5. An order that's refused changes nothing and costs me nothing.
 6. Every report fits one screen.
+7. A record's pages, read in order, give every posting once and whole.
+8. Every command that `help` shows is understood, and `rules` truly says who feeds in which rain.
 
 ## Other rules that a player would notice
 The game's own `help`, `rules` and `species` pages (src/handbook.stet) give the rest.
@@ -38,11 +35,15 @@ The game's own `help`, `rules` and `species` pages (src/handbook.stet) give the 
 - Of two stocked tanks on the lowest floor that has any, the frog picks the one further right.
 - When only some of the grains in a place move, those that landed first go first.
 - The dust forecast is 60% to 150% of the truth, rounded down. The windward side that it names is always right.
+- A forecast may name rain that its season never brings: a drought in the Great Rains, or a storm in
+  the Dry Season. `rules` says that neither ever comes.
+- The final report has the fortieth season's news directly under its heading, in the words of any
+  season's report. It has no letters.
 - The final verdict compares you with "the fig next door": the same tree and weather, with wisps in
   the crown, divas in the middle and jewels below, pruned when overgrown.
 - A service record lists postings, and leaves out the falls between them. If the final report's
   summary is too long for the screen it omits whole years from the middle, and says so. `grain` pages
-  through it all.
+  through it all. A posting that doesn't fit on the rest of a page goes whole on the next.
 - A posting names every flat that its tenant carried the grain to.
 - A season's report prints at most three letters, the most urgent first, and no topic or writer twice.
   A tenant writes from the flat that it's in now. One that's torn off or starved out may say goodbye.
