@@ -203,3 +203,64 @@ test "a record names the flat that a tenant was moved to and back from" {
   expect session.answer("grain 14").last()
     == "Year 1, Great Rains   Cushion moss in A, later in B, then A. Still in post."
 }
+
+fn Session.pass_seasons(edit self, count: Size) {
+  for _ in 0..count { _ = @answer("next") }
+}
+
+test "a flowering is dated by when it came, and not by when its tenancy began" {
+  var session = Session(7)
+  session.pass_seasons(40)
+
+  expect session.answer("grain")[5..7] == [
+    "Year 1, Great Rains   Cushion moss in A. Leaked (Year 1, Late Rains).",
+    "Year 1, Dry Season    Diva orchid in E. FLOWERED (Year 2, First Rains).",
+  ]
+}
+
+test "a tenancy has a second date only if it ended in a later season" {
+  var session = Session(7)
+  _ = session.answer("house wisp A")
+  session.pass_seasons(8)
+
+  expect session.answer("grain 43")[5]
+    == "Year 2, Late Rains    Wisp bromeliad in A. FLOWERED (Year 2, First Rains)."
+  expect session.answer("grain 55")[5] == "Year 2, First Rains   Wisp bromeliad in A. FLOWERED."
+  expect session.answer("grain 28")[5..7] == [
+    "Year 1, First Rains   Wisp bromeliad in A. Flushed out by a storm (Year 2, Great",
+    "                      Rains).",
+  ]
+}
+
+test "an order ends a tenancy in the season that it's given under, and a ride has no date" {
+  var session = Session(7)
+  for line in ["next", "prune A"] { _ = session.answer(line) }
+  expect session.answer("grain 14")[5]
+    == "Year 1, Great Rains   Cushion moss in A. Lost to pruning (Year 1, Late Rains)."
+
+  for line in ["undo", "move A B"] { _ = session.answer(line) }
+  expect session.answer("grain 14")[5]
+    == "Year 1, Great Rains   Cushion moss in A, later in B. Still in post."
+}
+
+fn years_of_service(final_report: Lines) -> Lines {
+  origin = final_report.find("Long ago  lake bed") else panic("there's a summary")
+  final_report[origin + 1..final_report.size - 2]
+}
+
+test "the summary gives the year of a flowering that came after its posting's year" {
+  var session = Session(7)
+  session.pass_seasons(40)
+  expect years_of_service(session.look())
+    == ["Year 1    Atlantic crossing, moss, diva (flowered in year 2)", "Year 3    the ground"]
+
+  session = Session(5)
+  session.pass_seasons(40)
+  expect years_of_service(session.look()) == [
+    "Year 1    Atlantic crossing, moss, diva (flowered), tank, briefly a frog",
+    "Year 2    moss, diva (flowered in year 3)",
+    "Year 3    tank, briefly a frog, moss",
+    "Year 4    diva (flowered), tank, briefly a frog",
+    "Year 5    the ground",
+  ]
+}
