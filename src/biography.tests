@@ -1,5 +1,6 @@
 import ./chronicle { Chronicle, rejoined, unwrapped }
 import ./ledger { Ledger }
+import ./model
 import ./plays { play_at_random, play_both }
 import ./species { Species }
 import ./tree { Flat }
@@ -198,4 +199,47 @@ test "a record names every flat where a tenant had the grain, in order" (moves: 
   words = unwrapped(posting).words().map(word => word.trim_chars(ascii_set(",.")))
   expect words.filter_map(word => Flat.all.first_where(it => it.letter == word)) == visited
   expect posting.all(line => screen.fits([line]))
+}
+
+// When a reader of the full record would say that each flowering came: at the date beside it, or
+// else at its posting's.
+fn flowering_dates(career: Lines) -> List<Text> {
+  var dates = List<Text>()
+  for posting in rejoined(career) {
+    rest = posting.cut_text("FLOWERED").1 else continue
+    dates.push(rest.strip_prefix(" (")?.strip_suffix(").") else posting[..22].trim())
+  }
+
+  dates
+}
+
+// The same for a reader of the summary, which has only years.
+fn flowering_years(summary: Lines) -> List<Int> {
+  var years = List<Int>()
+  for row in rejoined(summary) {
+    for rest in row.split_text("(flowered").list()[1..] {
+      year = rest.cut(')').0.strip_prefix(" in year ") else row["Year".size..10].trim()
+      years.push(year.to_int() else panic("a year is a number"))
+    }
+  }
+
+  years
+}
+
+test "records and summaries date each flowering as the season's news did" (seed: u64, whim: u64) {
+  var spent = List<Size>()  // a season for each grain that a flowering in the news cost
+  game = play_at_random(seed, whim, playing => {
+    // After an order, the news is still that which was counted before it.
+    if playing.orders_left < 3 { return }
+    for incident in playing.incidents.filter(it => it.fortune == :flowered) {
+      price = model.price(incident.species, incident.flat) else panic("it flowered there")
+      spent.grow_by(price, playing.season() - 1)
+    }
+  })
+
+  grains = game.building.ledger.grains
+  expect grains.flat_map(grain => flowering_dates(career(grain, game.past_weather()))).sorted()
+    == spent.map(season => chronicle.date(season)).sorted()
+  expect grains.flat_map(grain => flowering_years(summary(grain, 99))).sorted()
+    == spent.map(season => season / 4 + 1)
 }

@@ -9,6 +9,7 @@ pub data Chronicle {
     "Long ago              A diatom. Then lake bed, in Chad, for some 6,000 years.",
   ],
   postings: List<(Int, Text)> = [],  // in brief, each with the year in which it began
+  latest_start: Size = 0,            // the season in which the latest posting began
   flowerings: Int = 0,
   frogs: Int = 0,
   tenancies: Int = 0,
@@ -29,9 +30,14 @@ pub fn date(season: Size) -> Text {
 fn Chronicle.begin(edit self, season: Size, text: Str, in_brief: Str) {
   @career.push(date(season).pad_end(22) + text)
   @postings.push((season / 4 + 1, in_brief))
+  @latest_start = season
 }
 
 fn Chronicle.finish(edit self, ending: Str) { @career[@career.size - 1] += ending }
+
+fn Chronicle.end_tenancy(edit self, season: Size, ending: Str) {
+  @finish(if season == @latest_start { "{ending}." } else { "{ending} ({date(season)})." })
+}
 
 pub fn Chronicle.new(speck: Speck, skies: [Weather]) -> Chronicle {
   var told = Chronicle {}, moved = ""
@@ -51,20 +57,22 @@ pub fn Chronicle.new(speck: Speck, skies: [Weather]) -> Chronicle {
       }
       :carried(_, to, _) =>
         moved += (if moved == "" { ", later in " } else { ", then " }) + to.name.upper_ascii()
-      :leaked(_, _) => told.finish("{moved}. Leaked.")
+      :leaked(_, _) => told.end_tenancy(season, "{moved}. Leaked")
       :flowered(_, _) => {
-        told.finish("{moved}. FLOWERED.")
-        told.postings[told.postings.size - 1].1 += " (flowered)"
+        told.end_tenancy(season, "{moved}. FLOWERED")
+        year = season / 4 + 1
+        edit posting = told.postings[told.postings.size - 1]
+        posting.1 += if year == posting.0 { " (flowered)" } else { " (flowered in year {year})" }
         told.flowerings += 1
       }
-      :dropped(_, _, :pruned) => told.finish("{moved}. Lost to pruning.")
-      :dropped(_, _, :jostled) => told.finish("{moved}. Spilled in a move.")
-      :dropped(_, _, :evicted) => told.finish("{moved}. Employer evicted.")
-      :dropped(_, _, :battered) => told.finish("{moved}. Flushed out by a storm.")
-      :dropped(_, _, :torn_off) => told.finish("{moved}. Employer blew away.")
-      :dropped(_, _, :abandoned) => told.finish("{moved}. Employer left.")
+      :dropped(_, _, :pruned) => told.end_tenancy(season, "{moved}. Lost to pruning")
+      :dropped(_, _, :jostled) => told.end_tenancy(season, "{moved}. Spilled in a move")
+      :dropped(_, _, :evicted) => told.end_tenancy(season, "{moved}. Employer evicted")
+      :dropped(_, _, :battered) => told.end_tenancy(season, "{moved}. Flushed out by a storm")
+      :dropped(_, _, :torn_off) => told.end_tenancy(season, "{moved}. Employer blew away")
+      :dropped(_, _, :abandoned) => told.end_tenancy(season, "{moved}. Employer left")
       :swallowed(_) => {
-        told.finish("{moved}. Eaten.")
+        told.end_tenancy(season, "{moved}. Eaten")
         told.begin(season, "", "currently a frog")
         told.frogs += 1
       }
