@@ -5,15 +5,13 @@
 - How many plants are "a few"? Three orders a season, in four seasons a year.
 - Which grain is "most distinguished"? The one spent on the most flowerings. Ties go to more spells
   as a frog, then to more tenancies, then to the earlier arrival.
-- Should a record date a flowering? It dates a posting only by when it began, so "Year 1, Late Rains ...
-  FLOWERED" may be a flower that came seasons later, even in another year. A second date would settle
-  it, and make records longer.
 
 ## Rules that must always hold
 1. The books balance. Every grain that has landed is in exactly one place: loose on a branch, in a
    tenant, in the frog or on the ground. None comes from anywhere but the Sahara, and none vanishes.
 2. A grain's service record is true. It has no gaps, it's never rewritten, it ends where the grain
-   is now, and it names only tenants who really had the grain.
+   is now, and it names only tenants who really had the grain. Every tenancy that has ended shows
+   the season when it really ended, and no flowering in the summary is put in the wrong year.
 3. Phosphorus runs downhill, one flat at a time, unless the frog or I carry it. What reaches the
    ground stays there.
 4. The same seed gives me the same dust, rain and forecasts, whatever I decide.
@@ -44,6 +42,10 @@ The game's own `help`, `rules` and `species` pages (src/handbook.stet) give the 
 - A service record lists postings, and leaves out the falls between them. If the final report's
   summary is too long for the screen it omits whole years from the middle, and says so. `grain` pages
   through it all. A posting that doesn't fit on the rest of a page goes whole on the next.
+- A posting is listed under the date when it began. A tenancy that ended in a later season, in any
+  way, adds that date: "FLOWERED (Year 2, First Rains)." An order belongs to the season whose heading it
+  was given under. "Still in post", a move that the grain went along on and a spell as a frog add none.
+- In the summary, a flowering in a later year than its posting reads "diva (flowered in year 2)".
 - A posting names every flat that its tenant carried the grain to.
 - A season's report prints at most three letters, the most urgent first, and no topic or writer twice.
   A tenant writes from the flat that it's in now. One that's torn off or starved out may say goodbye.

@@ -58,7 +58,7 @@ pub fn career(grain: Grain, past: [Weather]) -> Lines {
       :landed(flat) =>
         "Crossed the Atlantic in {past[entry.season].crossing_days} days. Landed on {flat.letter}."
       :absorbed(flat, species) =>
-        "{capitalized(species.title)} in {flat.letter}{rest_of_tenancy(later)}"
+        "{capitalized(species.title)} in {flat.letter}{rest_of_tenancy(entry.season, later)}"
       :swallowed(_) => spell_as_frog(later)
       else => continue
     }
@@ -78,30 +78,34 @@ pub fn career(grain: Grain, past: [Weather]) -> Lines {
   lines
 }
 
-fn dated(season: Size, text: Str) -> Lines {
-  headed("Year {weather.year(season)}, {weather.quarter(season).title}", text)
+fn date(season: Size) -> Text {
+  "Year {weather.year(season)}, {weather.quarter(season).title}"
 }
+
+fn dated(season: Size, text: Str) -> Lines { headed(date(season), text) }
 
 fn headed(when: Str, text: Str) -> Lines { screen.paragraph(text, when.pad_end(date_width)) }
 
 fn capitalized(title: Str) -> Text { title[..1].upper_ascii() + title[1..] }
 
-// `later` has the entries that follow the one in which the grain was absorbed.
-fn rest_of_tenancy(later: [Entry]) -> Text {
+// The grain was absorbed in the season `began`, and `later` has the entries that follow that one.
+fn rest_of_tenancy(began: Size, later: [Entry]) -> Text {
   var moved = ""
   for entry in later {
-    match entry.event {
-      :carried(_, to, _) => moved += if moved.is_empty() {
-        ", later in {to.letter}"
-      } else {
-        ", then {to.letter}"
+    ending = match entry.event {
+      :carried(_, to, _) => {
+        moved += if moved.is_empty() { ", later in {to.letter}" } else { ", then {to.letter}" }
+        continue
       }
-      :flowered(_, _) => return "{moved}. FLOWERED."
-      :leaked(_, _) => return "{moved}. Leaked."
-      :dropped(_, _, why) => return "{moved}. {mishap_name(why)}."
-      :swallowed(_) => return "{moved}. Eaten."
+      :flowered(_, _) => "FLOWERED"
+      :leaked(_, _) => "Leaked"
+      :dropped(_, _, why) => mishap_name(why)
+      :swallowed(_) => "Eaten"
       :landed(_) | :washed(_) | :absorbed(_, _) | :returned(_) => panic("the grain is in a tenant")
     }
+
+    when = if entry.season == began { "" } else { " ({date(entry.season)})" }
+    return "{moved}. {ending}{when}."
   }
 
   "{moved}. Still in post."
@@ -170,7 +174,7 @@ pub fn summary(grain: Grain, room: Int) -> Lines {
 fn years_of_service(grain: Grain) -> Map<Int, List<Text>> {
   var years = Map<Int, List<Text>>()
   for at, entry in grain.record {
-    posting = in_brief(entry.event, grain.record[at + 1..]) else continue
+    posting = in_brief(entry, grain.record[at + 1..]) else continue
     years.get_or_insert(weather.year(entry.season), []).push(posting)
   }
 
@@ -182,14 +186,20 @@ fn years_of_service(grain: Grain) -> Map<Int, List<Text>> {
   years
 }
 
-fn in_brief(event: Event, later: [Entry]) -> Text? {
-  match event {
+fn in_brief(entry: Entry, later: [Entry]) -> Text? {
+  match entry.event {
     :landed(_) => "Atlantic crossing"
-    :absorbed(_, species) => {
-      ending = later.first_where(it => it.event is not :carried(_, _, _))?.event
-      if ending is some(:flowered(_, _)) { "{species.name} (flowered)" } else { "{species.name}" }
-    }
+    :absorbed(_, species) => species.name + flowering_in_brief(entry.season, later)
     :swallowed(_) => if later.is_empty() { "currently a frog" } else { "briefly a frog" }
     else => none
   }
+}
+
+// Returns no text unless the tenancy ended in a flowering.
+fn flowering_in_brief(began: Size, later: [Entry]) -> Text {
+  ending = later.first_where(it => it.event is not :carried(_, _, _)) else return ""
+  if ending.event is not :flowered(_, _) { return "" }
+
+  year = weather.year(ending.season)
+  if year == weather.year(began) { " (flowered)" } else { " (flowered in year {year})" }
 }

@@ -41,23 +41,24 @@ test "a career is told a posting at a time" {
   expect career(grain, past) == [
     "Long ago              A diatom. Then lake bed, in Chad, for some 6,000 years.",
     "Year 1, Great Rains   Crossed the Atlantic in {past[0].crossing_days} days. Landed on A.",
-    "Year 1, Late Rains    Cushion moss in A. Leaked.",
-    "Year 1, First Rains   Diva orchid in E. FLOWERED.",
-    "Year 2, Late Rains    Tank bromeliad in H. Eaten.",
+    "Year 1, Late Rains    Cushion moss in A. Leaked (Year 1, Dry Season).",
+    "Year 1, First Rains   Diva orchid in E. FLOWERED (Year 2, Great Rains).",
+    "Year 2, Late Rains    Tank bromeliad in H. Eaten (Year 2, Dry Season).",
     "Year 2, Dry Season    Briefly a frog. Set down in the crown, on C.",
-    "Year 3, Late Rains    Cushion moss in F, later in K. Lost to pruning.",
+    "Year 3, Late Rains    Cushion moss in F, later in K. Lost to pruning (Year 3,",
+    "                      First Rains).",
     "Year 4, Great Rains   Reached the ground, and retired from public life.",
   ]
   expect summary(grain, 5) == [
     "Long ago  lake bed",
-    "Year 1    Atlantic crossing, moss, diva (flowered)",
+    "Year 1    Atlantic crossing, moss, diva (flowered in year 2)",
     "Year 2    tank, briefly a frog",
     "Year 3    moss",
     "Year 4    the ground",
   ]
   expect summary(grain, 4) == [
     "Long ago  lake bed",
-    "Year 1    Atlantic crossing, moss, diva (flowered)",
+    "Year 1    Atlantic crossing, moss, diva (flowered in year 2)",
     "...       (and so on: see the full record)",
     "Year 4    the ground",
   ]
@@ -79,7 +80,8 @@ test "a career tells of every flower and frog, and ends where the grain is" (see
   for grain in game.building.ledger.grains {
     printed = career(grain, game.past_weather())
     lines = rejoined(printed)
-    expect lines.count(it => it.ends_with("FLOWERED.")) == flowerings(grain)
+    expect lines.count(it => it.ends_with("FLOWERED.") or it.contains("FLOWERED (Year "))
+      == flowerings(grain)
     expect lines.count(it => it.contains("a frog")) == spells_as_frog(grain)
     expect printed.all(it => screen.fits([it]))
 

@@ -15,7 +15,8 @@ test "the final report has the count, and the record of the grain that flowered 
   expect screen.fits(lines)
   expect lines[0].ends_with(" {game.flowerings.size} flowerings ==")
   expect lines[2].ends_with(" had {game.flowerings.size}.")
-  expect lines.join(" ").count("(flowered)") == most
+  told = unwrapped(lines)
+  expect told.count("(flowered)") + told.count("(flowered in year ") == most
 }
 
 test "each verdict has its band" {
