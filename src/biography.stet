@@ -49,9 +49,13 @@ pub fn honors(grain: Grain) -> Text {
 
 const date_width = 22
 
-// A paragraph for each posting. The falls from one posting to the next are left out.
-pub fn career(grain: Grain, past: [Weather]) -> Lines {
-  var lines = headed("Long ago", "A diatom. Then lake bed, in Chad, for some 6,000 years.")
+// A paragraph of the full record.
+pub type Posting = Lines
+
+// The falls from one posting to the next are left out.
+pub fn career(grain: Grain, past: [Weather]) -> List<Posting> {
+  var postings = List<Posting>()
+  postings.push(headed("Long ago", "A diatom. Then lake bed, in Chad, for some 6,000 years."))
   for at, entry in grain.record {
     later = grain.record[at + 1..]
     text = match entry.event {
@@ -63,28 +67,29 @@ pub fn career(grain: Grain, past: [Weather]) -> Lines {
       else => continue
     }
 
-    lines += dated(entry.season, text)
+    postings.push(dated(entry.season, text))
   }
 
   match grain.place() {
     :ground => {
       season = grain.record[grain.record.size - 1].season
-      lines += dated(season, "Reached the ground, and retired from public life.")
+      postings.push(dated(season, "Reached the ground, and retired from public life."))
     }
-    :loose(flat) => lines += headed("At present", "Lying loose on {flat.letter}, between posts.")
+    :loose(flat) =>
+      postings.push(headed("At present", "Lying loose on {flat.letter}, between posts."))
     :tenant(_, _) | :frog | :sahara => {}
   }
 
-  lines
+  postings
 }
 
 fn date(season: Size) -> Text {
   "Year {weather.year(season)}, {weather.quarter(season).title}"
 }
 
-fn dated(season: Size, text: Str) -> Lines { headed(date(season), text) }
+fn dated(season: Size, text: Str) -> Posting { headed(date(season), text) }
 
-fn headed(when: Str, text: Str) -> Lines { screen.paragraph(text, when.pad_end(date_width)) }
+fn headed(when: Str, text: Str) -> Posting { screen.paragraph(text, when.pad_end(date_width)) }
 
 fn capitalized(title: Str) -> Text { title[..1].upper_ascii() + title[1..] }
 
@@ -128,16 +133,40 @@ fn spell_as_frog(later: [Entry]) -> Text {
 
 const page_height = screen.height - 4
 
+fn lines_of(postings: [Posting]) -> Lines { postings.flat_map(posting => posting) }
+
+// A posting that doesn't fit on the rest of a page begins the next. Each fits on a page by itself,
+// even one whose tenant was moved by every order of the decade.
+fn paginate(postings: [Posting]) -> List<List<Posting>> {
+  require postings.all(posting => posting.size <= page_height)
+
+  // Read in order, the pages give every posting once and whole.
+  claim result.flat_map(it => it) == postings
+  claim every one in result { lines_of(one).size <= page_height }
+
+  var full = List<List<Posting>>(), current = List<Posting>()
+  for posting in postings {
+    if lines_of(current).size + posting.size > page_height {
+      full.push(current)
+      current = []
+    }
+
+    current.push(posting)
+  }
+
+  full + [current]
+}
+
 // Returns none if the record has no such page. Grains and pages are numbered from 1.
 pub fn page(number: Int, grain: Grain, past: [Weather], page_number: Int) -> Lines? {
   claim if result is some(shown) { shown.size <= 23 }
 
-  lines = career(grain, past)
-  last_page = lines.size.ceil_div(page_height)
+  pages = paginate(career(grain, past))
+  last_page = pages.size
   if not (1 <= page_number <= last_page) { return none }
 
   heading = screen.heading("Service record of grain {number}", "page {page_number} of {last_page}")
-  shown = lines[(page_number - 1) * page_height..].first_items(page_height)
+  shown = lines_of(pages[page_number - 1])
   more: Lines = if page_number < last_page {
     ["Type grain {number} {page_number + 1} for more."]
   } else {

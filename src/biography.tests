@@ -1,4 +1,5 @@
 import ./chronicle { Chronicle, rejoined, unwrapped }
+import ./game { orders_a_season }
 import ./ledger { Ledger }
 import ./model
 import ./plays { play_at_random, play_both }
@@ -16,6 +17,8 @@ fn grain_with(events: [Event]) -> Grain {
 
   ledger.grains[0]
 }
+
+fn career_lines(grain: Grain, past: [Weather]) -> Lines { career(grain, past).join([]) }
 
 const in_the_frog: List<Event> = [:absorbed(:a, :tank), :swallowed(:a)]
 const in_a_flower: List<Event> = [:absorbed(:a, :wisp), :flowered(:a, :wisp)]
@@ -38,7 +41,7 @@ test "a career is told a posting at a time" {
   past = weather.decade(7)
 
   expect honors(grain) == "1 flowering, 4 tenancies, once a frog"
-  expect career(grain, past) == [
+  expect career_lines(grain, past) == [
     "Long ago              A diatom. Then lake bed, in Chad, for some 6,000 years.",
     "Year 1, Great Rains   Crossed the Atlantic in {past[0].crossing_days} days. Landed on A.",
     "Year 1, Late Rains    Cushion moss in A. Leaked (Year 1, Dry Season).",
@@ -78,7 +81,7 @@ test "the most distinguished grain has the most flowerings, then frogs, then sen
 test "a career tells of every flower and frog, and ends where the grain is" (seed: u64, whim: u64) {
   game = play_at_random(seed, whim, _ => {})
   for grain in game.building.ledger.grains {
-    printed = career(grain, game.past_weather())
+    printed = career_lines(grain, game.past_weather())
     lines = rejoined(printed)
     expect lines.count(it => it.ends_with("FLOWERED.") or it.contains("FLOWERED (Year "))
       == flowerings(grain)
@@ -107,7 +110,7 @@ test "a long record is split into pages that fit, with nothing left out" {
 
   expect screen.fits(first) and screen.fits(second) and page(630, grain, past, 3) is none
   expect first.last() == "Type grain 630 2 for more."
-  expect first[3..first.size - 1] + second[3..] == career(grain, past)
+  expect first[3..first.size - 1] + second[3..] == career_lines(grain, past)
 }
 
 test "a grain that ends the decade in the frog is still a frog" {
@@ -120,7 +123,7 @@ fn compare_with_chronicle(seed: u64, whim: u64) {
   skies = weather.decade(seed)
   for at, grain in game.building.ledger.grains {
     told = Chronicle(model.specks[at], skies)
-    expect rejoined(career(grain, game.past_weather())) == told.career
+    expect rejoined(career_lines(grain, game.past_weather())) == told.career
     expect "{honors(grain)}." == told.honors()
     expect unwrapped(summary(grain, 99)) == told.summary()
   }
@@ -140,7 +143,7 @@ test "the longest posting with one move fits the screen" {
   (species, mishap) = (each(Species.all), each(Mishap.all))
   grain =
     grain_with([:absorbed(:a, species), :carried(:a, :k, species), :dropped(:k, species, mishap)])
-  expect screen.fits(career(grain, weather.decade(7)))
+  expect screen.fits(career_lines(grain, weather.decade(7)))
 }
 
 // What a grain on A can do in a season, and be back there for the next.
@@ -197,7 +200,7 @@ test "a record names every flat where a tenant had the grain, in order" (moves: 
   }
 
   // The first two lines are the lake bed and the crossing.
-  posting = career(ledger.grains[0], weather.decade(7))[2..]
+  posting = career_lines(ledger.grains[0], weather.decade(7))[2..]
   words = unwrapped(posting).words().map(word => word.trim_chars(ascii_set(",.")))
   expect words.filter_map(word => Flat.all.first_where(it => it.letter == word)) == visited
   expect posting.all(line => screen.fits([line]))
@@ -240,8 +243,60 @@ test "records and summaries date each flowering as the season's news did" (seed:
   })
 
   grains = game.building.ledger.grains
-  expect grains.flat_map(grain => flowering_dates(career(grain, game.past_weather()))).sorted()
+  expect grains
+      .flat_map(grain => flowering_dates(career_lines(grain, game.past_weather())))
+      .sorted()
     == spent.map(season => chronicle.date(season)).sorted()
   expect grains.flat_map(grain => flowering_years(summary(grain, 99))).sorted()
     == spent.map(season => season / 4 + 1)
+}
+
+// A grain that lodges in a tank again and again, and in each tenancy goes along on this many moves.
+fn carried_about(moves: [Size], first_season: Size = 0) -> Grain {
+  var ledger = Ledger(), here = Flat.a
+  ledger.land(here)
+  for _ in 0..first_season { ledger.close_season() }
+  for count in moves {
+    ledger.post(:absorbed(here, :tank), 1)
+    for _ in 0..count {
+      there: Flat = if here == :a { :b } else { :a }
+      ledger.post(:carried(here, there, :tank), 1)
+      here = there
+    }
+
+    ledger.close_season()
+    ledger.post(:dropped(here, :tank, :battered), 1)
+  }
+
+  ledger.grains[0]
+}
+
+fn expect_whole_postings(grain: Grain) {
+  past = weather.decade(7)
+  var bodies = List<Lines>()
+  while page(1, grain, past, bodies.size + 1) is some(lines) {
+    expect screen.fits(lines)
+    bodies.push(lines[3..].filter(line => not line.starts_with("Type grain")))
+  }
+
+  expect bodies.join([]) == career_lines(grain, past)
+  for at, body in bodies {
+    expect not body[0].starts_with(" ")
+
+    // A page is only turned for a posting that doesn't fit on it.
+    first_height = 1 + (body[1..].find_where(line => not line.starts_with(" ")) else body.size - 1)
+    expect at == 0 or bodies[at - 1].size + first_height > 19
+  }
+}
+
+const orders_a_decade = orders_a_season * weather.seasons
+type Moves = Size where it <= orders_a_decade
+
+test "a record's pages give every posting once and whole" (moves: List<Moves>) {
+  expect_whole_postings(carried_about(moves.map(it => Size(it))))
+}
+
+// No employer, ending or date has a longer name than these.
+test "a posting fits on a page, even if every order of the decade moved its tenant" {
+  expect_whole_postings(carried_about([each(0..=orders_a_decade)], first_season: 38))
 }

@@ -264,3 +264,17 @@ test "the summary gives the year of a flowering that came after its posting's ye
     "Year 5    the ground",
   ]
 }
+
+test "a posting that would be cut by the end of a page goes whole on the next" {
+  var session = Session(22)
+  for flat in ["B", "C", "D"] { _ = session.answer("house tank {flat}") }
+  session.pass_seasons(39)
+
+  expect session.answer("grain 17").last_items(2)
+    == ["Year 5, Late Rains    Diva orchid in E. Leaked.", "Type grain 17 2 for more."]
+  expect session.answer("grain 17 2")[3..] == [
+    "Year 5, Dry Season    Tank bromeliad in H. Employer blew away (Year 5, First",
+    "                      Rains).",
+    "Year 5, First Rains   Reached the ground, and retired from public life.",
+  ]
+}
