@@ -1,8 +1,10 @@
 // What a grain's service record ought to say, written down as things happen to a grain of the
-// model. It shares no wording or arithmetic with biography.stet.
+// model, and what a report ought to say of the model's books and news. It shares no wording or
+// arithmetic with biography.stet or report.stet.
+import ./building { Fortune }
 import ./model { Model, Speck }
 import ./species { Species }
-import ./weather { Weather }
+import ./weather { Rain, Weather }
 
 pub data Chronicle {
   career: List<Text> = [
@@ -145,4 +147,26 @@ pub fn books(model: Model) -> Text {
   held = model.specks.count(speck => speck.spot is :held(_))
   "Books: {model.specks.size} landed = {loose} loose + {held} in tenants"
     + " + {model.count(:frog)} in frog + {model.count(:ground)} on the ground"
+}
+
+pub fn rain_name(rain: Rain) -> Text {
+  if rain is :downpour | :storm { "a {rain.name}" } else { "{rain.name}" }
+}
+
+pub fn news(model: Model, sky: Weather, lost: Int) -> Text {
+  var text = "Last season: {rain_name(sky.rain)}"
+  if sky.forecast.rain != sky.rain { text += " (not {rain_name(sky.forecast.rain)})" }
+  text += ". {sky.dust.size.with_noun("grain")} landed, {lost} reached the ground."
+  for (fortune, label) in [
+    (Fortune.flowered, "Flowered"),
+    (:battered, "Flushed"),
+    (:torn_off, "Torn off"),
+    (:starved, "Starved out"),
+  ] {
+    flats =
+      model.incidents.filter(it => it.fortune == fortune).map(it => it.flat.name.upper_ascii())
+    if not flats.is_empty() { text += " {label}: {flats.join(" ")}." }
+  }
+
+  text
 }

@@ -12,14 +12,9 @@ pub fn final_report(game: Game) -> Lines {
   count = game.flowerings.size
   par = rival.play(game.seed).flowerings.size
   comparison = "The fig next door, run by the manual in the same weather, had {par}."
-  top: Lines = [
-    screen.heading("Ten years' accounts, seed {game.seed}", count.with_noun("flowering")),
-    by_species(game),
-    comparison,
-    verdict(count, par),
-    report.books(game.building),
-    "",
-  ]
+  heading = screen.heading("Ten years' accounts, seed {game.seed}", count.with_noun("flowering"))
+  accounts: Lines = [by_species(game), comparison, verdict(count, par), report.books(game.building)]
+  top = [heading] + report.last_season(game) + accounts + [""]
   bottom: Lines = ["", "Type grain for its full record, retry for the same weather again, or quit."]
   top + roll_of_honor(game, screen.height - top.size - bottom.size) + bottom
 }

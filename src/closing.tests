@@ -7,6 +7,11 @@ test "the final report fits one screen" (seed: u64, whim: u64) {
   expect screen.fits(final_report(play_at_random(seed, whim, _ => {})))
 }
 
+fn after_the_news(lines: [Text]) -> [Text] {
+  start = lines.find_where(line => line.starts_with("Flowerings:")) else panic("they're counted")
+  lines[start..]
+}
+
 test "the final report has the count, and the record of the grain that flowered most" {
   game = rival.play(u64.max_value())
   lines = final_report(game)
@@ -14,7 +19,7 @@ test "the final report has the count, and the record of the grain that flowered 
 
   expect screen.fits(lines)
   expect lines[0].ends_with(" {game.flowerings.size} flowerings ==")
-  expect lines[2].ends_with(" had {game.flowerings.size}.")
+  expect after_the_news(lines)[1].ends_with(" had {game.flowerings.size}.")
   told = unwrapped(lines)
   expect told.count("(flowered)") + told.count("(flowered in year ") == most
 }
@@ -44,9 +49,15 @@ fn expect_summary(lines: [Text], told: Chronicle) {
   }
 }
 
-test "the final report's figures, and its grain, are the model's" (seed: u64, whim: u64) {
-  (game, model) = play_both(seed, whim, (_, _) => {})
+test "the final report's news, figures and grain are the model's" (seed: u64, whim: u64) {
+  var lost_before = 0
+  (game, model) = play_both(seed, whim, (_, plain) => {
+    if plain.season == 39 { lost_before = plain.count(:ground) }
+  })
+
+  skies = weather.decade(seed)
   lines = final_report(game)
+  accounts = after_the_news(lines)
   count = model.flowerings.size
   par = rival.play(seed).flowerings.size
   [wisp, tank, diva, jewel] = [Species.wisp, :tank, :diva, :jewel].map(species => {
@@ -56,19 +67,20 @@ test "the final report's figures, and its grain, are the model's" (seed: u64, wh
   expect screen.fits(lines)
   expect lines[0].starts_with("== TEN YEARS' ACCOUNTS, SEED {seed} =")
   expect lines[0].ends_with("= {count.with_noun("flowering")} ==")
-  expect lines[1..5] == [
+  expect unwrapped(lines[1..lines.size - accounts.size])
+    == chronicle.news(model, skies[39], model.count(:ground) - lost_before)
+  expect accounts[..4] == [
     "Flowerings: wisp {wisp}, tank {tank}, diva {diva}, jewel {jewel}. The moss abstained.",
     "The fig next door, run by the manual in the same weather, had {par}.",
     verdict(count, par),
     chronicle.books(model),
   ]
 
-  skies = weather.decade(seed)
   best = chronicle.best_number(model, skies)
   told = Chronicle(model.specks[best - 1], skies)
-  expect lines[6].starts_with("== YOUR MOST DISTINGUISHED GRAIN =")
-  expect lines[6].ends_with("= no. {best} ==") and lines[7] == told.honors()
-  expect_summary(lines[8..lines.size - 2], told)
+  expect accounts[5].starts_with("== YOUR MOST DISTINGUISHED GRAIN =")
+  expect accounts[5].ends_with("= no. {best} ==") and accounts[6] == told.honors()
+  expect_summary(accounts[7..accounts.size - 2], told)
 
   // Few careers are too long for the screen, so this tries one with less room.
   expect_summary(roll_of_honor(game, 5)[2..], told)
@@ -99,4 +111,12 @@ test "a summary that's too long for the screen isn't cut in the middle of a year
 
   expect told.contains(fourth_year) or not told.contains("Year 4")
   expect told.contains("(and so on: see the full record) Year ")
+}
+
+test "when room runs short, it's the summary that gives way and not the news" {
+  game = play_with_tanks(97)
+  lines = final_report(game)
+
+  expect screen.fits(lines) and lines.has("...       (and so on: see the full record)")
+  expect lines[1..lines.size - after_the_news(lines).size] == report.last_season(game)
 }

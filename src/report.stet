@@ -28,7 +28,7 @@ pub fn season_report(game: Game) -> Lines {
   top + letters.post_bag(game, screen.height - top.size - bottom.size) + bottom
 }
 
-fn last_season(game: Game) -> Lines {
+pub fn last_season(game: Game) -> Lines {
   sky = game.past_weather().last() else return ["You have the keys. There are no doors."]
   ledger = game.building.ledger
   lost = ledger.grains.count(grain => {

@@ -2,7 +2,6 @@ import random
 import ./chronicle
 import ./model { Model }
 import ./plays { play_at_random, play_both, random_order }
-import ./weather { Weather }
 
 test "every season's report fits one screen" (seed: u64, whim: u64) {
   _ = play_at_random(seed, whim, game => {
@@ -86,31 +85,9 @@ fn modeled_cell(plain: Model, flat: Flat) -> Text {
   "{flat.name.upper_ascii()} {lodger.species.name}{marks} {plain.count(:held(flat))}{needed}{lying}"
 }
 
-fn modeled_rain(rain: Rain) -> Text {
-  if rain is :downpour | :storm { "a {rain.name}" } else { "{rain.name}" }
-}
-
-fn modeled_news(plain: Model, sky: Weather, lost: Int) -> Text {
-  var news = "Last season: {modeled_rain(sky.rain)}"
-  if sky.forecast.rain != sky.rain { news += " (not {modeled_rain(sky.forecast.rain)})" }
-  news += ". {sky.dust.size.with_noun("grain")} landed, {lost} reached the ground."
-  for (fortune, label) in [
-    (Fortune.flowered, "Flowered"),
-    (:battered, "Flushed"),
-    (:torn_off, "Torn off"),
-    (:starved, "Starved out"),
-  ] {
-    flats =
-      plain.incidents.filter(it => it.fortune == fortune).map(it => it.flat.name.upper_ascii())
-    if not flats.is_empty() { news += " {label}: {flats.join(" ")}." }
-  }
-
-  news
-}
-
 fn modeled_forecast(forecast: Forecast) -> Text {
   flats = if forecast.side == :left { "A and B" } else { "C and D" }
-  "Forecast: probably {modeled_rain(forecast.rain)}. " + match forecast.grains {
+  "Forecast: probably {chronicle.rain_name(forecast.rain)}. " + match forecast.grains {
     0 => "Little or no dust."
     else => "About {forecast.grains.with_noun("grain")}, mostly on {flats}."
   }
@@ -136,7 +113,7 @@ test "every figure in a season's report is the model's" (seed: u64, whim: u64) {
 
     crown = lines.find_where(line => line.starts_with("crown")) else panic("the tree is drawn")
     if season > 0 {
-      expect chronicle.unwrapped(lines[1..crown]) == modeled_news(plain, skies[season - 1], lost)
+      expect chronicle.unwrapped(lines[1..crown]) == chronicle.news(plain, skies[season - 1], lost)
     }
 
     for at, floor in Floor.all {

@@ -278,3 +278,26 @@ test "a posting that would be cut by the end of a page goes whole on the next" {
     "Year 5, First Rains   Reached the ground, and retired from public life.",
   ]
 }
+
+test "the final report begins with the fortieth season's rain, and look repeats it" {
+  var session = Session(7)
+  session.pass_seasons(39)
+  reply = session.answer("next")
+
+  expect reply[1] == "Last season: drought (not showers). 4 grains landed, 0 reached the ground."
+  expect reply[2].starts_with("Flowerings:")
+  expect session.answer("look") == reply
+}
+
+test "the final report says what came of the last orders" {
+  var session = Session(4)
+  session.pass_seasons(39)
+  _ = session.answer("house jewel J")
+  reply = session.answer("next")
+
+  expect reply[0].ends_with("= 5 flowerings ==")
+  expect reply[1..3] == [
+    "Last season: a downpour (not a storm). 4 grains landed, 3 reached the ground.",
+    "Flowered: J.",
+  ]
+}
