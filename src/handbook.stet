@@ -49,6 +49,8 @@ pub fn rules() -> Lines {
     """
       1. DUST lands on the crown. Most comes in the Great Rains, and the windward side
          holds for a year. Rain forecasts are right 7 times in 10, else a step out.
+         The Great Rains never bring a drought and the Dry Season never brings a
+         storm, whatever the forecast says.
       2. RAIN. Each tenant feeds on what's loose in its flat, up to its appetite.
            drought   Nothing washes down. Only bromeliads can feed.
            showers   Leftovers drop one floor, and lie there until next season.

@@ -301,3 +301,16 @@ test "the final report says what came of the last orders" {
     "Flowered: J.",
   ]
 }
+
+test "an impossible forecast stands, and the rules know better" {
+  var session = Session(7)
+  session.pass_seasons(28)
+  reply = session.answer("look")
+
+  expect reply[0].contains("YEAR 8 OF 10, GREAT RAINS")
+  expect reply.has("Forecast: probably drought. About 14 grains, mostly on C and D.")
+
+  rules = chronicle.unwrapped(session.answer("rules"))
+  expect rules.contains("The Great Rains never bring a drought")
+  expect rules.contains("drought Nothing washes down. Only bromeliads can feed.")
+}

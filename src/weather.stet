@@ -49,9 +49,15 @@ spec fn is_sound(sky: Weather) -> Bool {
     and sky.dust.size * 60 / 100 <= sky.forecast.grains <= sky.dust.size * 150 / 100
 }
 
+// The Great Rains never bring a drought and the Dry Season never brings a storm, as `rules` says.
+spec fn is_seasonable(rain: Rain, time_of_year: Quarter) -> Bool {
+  (time_of_year, rain) is not (:great_rains, :drought) | (:dry_season, :storm)
+}
+
 pub fn decade(seed: u64) -> List<Weather> uses nothing {
   claim result.size == seasons
   claim every sky in result { is_sound(sky) }
+  claim every season, sky in result { is_seasonable(sky.rain, quarter(season)) }
 
   var rng = random.new(seed), all = List<Weather>()
   var side = Side.left, dust_percent = 100
@@ -70,6 +76,7 @@ pub fn decade(seed: u64) -> List<Weather> uses nothing {
 fn draw_weather(edit rng: Rng, time_of_year: Quarter, side: Side, dust_percent: Int) -> Weather {
   require dust_percent >= 0
   claim is_sound(result)
+  claim is_seasonable(result.rain, time_of_year)
 
   rain = Rain.all[rng.weighted(time_of_year.rain_odds) else panic("the odds add up to ten")]
   grains = rng.between(time_of_year.least_dust, time_of_year.most_dust) * dust_percent / 100
