@@ -1,8 +1,9 @@
 // These tests read the pages as a player would, and compare what they say with what the game does.
+import ./building { Building }
 import ./chronicle { unwrapped }
 import ./commands { Mistake }
 import ./session { Session }
-import ./weather { Quarter, Rain }
+import ./weather { Quarter, Rain, Weather }
 
 test "the rain that the rules say never comes is just the rain that never does" {
   var seen = Set<(Quarter, Rain)>()
@@ -60,4 +61,44 @@ test "the notice's example of cutting words short is its first command" {
   page = unwrapped(notice(7))
   example = page.cut_text("cut to a letter, as in ").1 else panic("there's an example")
   expect commands.parse(example.cut('.').0) == commands.parse(listed_commands()[0])
+}
+
+// Plays a season in which one grain lands on the tenant.
+fn really_feeds(species: Species, rain: Rain) -> Bool {
+  var flats = Building()
+  flats.carry_out(:house(species, :a))
+  _ = flats.pass_season(Weather { ..weather.decade(7)[0], rain, dust: [:a] })
+  flats.ledger.grains[0].record.any(entry => entry.event == :absorbed(:a, species))
+}
+
+// The rain's row in the rules, with the lines that are indented under it.
+fn rule_for(rain: Rain) -> Text {
+  rows = rules().join("\n").replace("\n" + " ".repeat(15), " ")
+  rows.lines().first_where(row => row.starts_with("     {rain.name} ")) else panic("it has a row")
+}
+
+// Each tenant feeds, unless the rain's row says that only some can.
+fn is_said_to_feed(species: Species, rain: Rain) -> Bool {
+  rule = rule_for(rain).lower_ascii()
+  if not rule.contains("feed") { return true }
+
+  expect rule.count("feed") == 1
+  who = rule.cut_text(" can feed").0.cut_text("only ").1 else panic("it says who alone can feed")
+  kind = species.title.cut(' ').1 else panic("a title is two words, as in diva orchid")
+  who == kind or who == "{kind}s"
+}
+
+test "the rules truly say who feeds in which rain" {
+  (species, rain) = (each(Species.all), each(Rain.all))
+
+  expect unwrapped(rules()).contains("RAIN. Each tenant feeds on what's loose in its flat")
+  expect is_said_to_feed(species, rain) == really_feeds(species, rain)
+}
+
+test "the page of species truly says who feeds in a drought or a storm" {
+  species = each(Species.all)
+  said = reference(species).lower_ascii()
+
+  expect said.contains("feeds in a drought") == really_feeds(species, :drought)
+  expect said.contains("feeds in storms") == really_feeds(species, :storm)
 }
