@@ -5,13 +5,12 @@ and whose every leak feeds the tenant below. Each season you read a doubtful for
 move or prune up to three plants. After ten years you get a count of flowerings, and the service
 record of your most distinguished grain:
 
-    8 flowerings, 12 tenancies, twice a frog.
+    8 flowerings, 9 tenancies, once a frog.
     Long ago  lake bed
-    Year 4    Atlantic crossing, wisp (flowered)
-    Year 5    diva (flowered), tank (flowered), tank
-    Year 6    briefly a frog, wisp (flowered), diva (flowered)
-    Year 7    moss, tank, briefly a frog, wisp (flowered), moss
-    Year 8    tank (flowered), tank (flowered), the ground
+    Year 1    Atlantic crossing, wisp (flowered), diva (flowered in year 2)
+    Year 2    tank (flowered), tank, briefly a frog, wisp (flowered)
+    Year 3    diva (flowered)
+    Year 4    tank (flowered), tank (flowered), jewel (flowered), the ground
 
 ## Playing
 
@@ -57,6 +56,7 @@ Seasons
 - `next` passes exactly one season, until there have been forty. Each season starts with three orders.
 - The decade's weather depends on the seed alone, and nothing that you type changes the seed. The rain
   forecast is at most a step out, and the dust forecast is 60% to 150% of the truth, rounded down.
+- The Great Rains never bring a drought, and the Dry Season never brings a storm.
 - Each season's dust lands in the crown, on the flats that its weather gives.
 - No entry contradicts its season's rain. Nothing washes down in a drought, only bromeliads feed in a
   drought and only moss in a storm, only a storm flushes or tears off, and leaks and the frog's meals
@@ -69,7 +69,9 @@ Reports
   frogs and tenancies is only tested.
 - Once its words are parsed, `grain N` is answered from grain N's record, and a bare `grain` from the
   most distinguished grain's, if that page exists. How a record is told is only tested.
-- Unless a letter is a farewell, the species that signs it lives in the flat that it's from.
+- A record's postings are divided into pages in order, each once and whole. That the page you ask for
+  is the one printed is only tested.
+ a farewell, the species that signs it lives in the flat that it's from.
 - The final report and each page of a record have at most 23 lines. So do a season's report, if its
   news wraps to at most five, and the reply to an order, if its receipt wraps to at most ten.
 
@@ -79,16 +81,21 @@ src/chronicle.tests), which shares none of the game's rules. It does use the gam
 - The rest of what a season does: how much is eaten and leaked, how far the rain runs, when a tenant
   flowers, shade, shelter, which tank the frog picks, growth and hunger, who is torn off or starved
   out, and which grains go first.
-- Every word of a service record, and the figures in a season's report and in the final report,
-  including the number of its grain and the fig's count.
+- Every word and date of a service record and its summary. The dates of flowerings are also read back,
+  and compared with each season's news.
+- The news and figures in a season's report and in the final report, including the number of its
+  grain and the fig's count.
 - That a letter's topic is true of its writer, and that the most urgent come first.
 - That a summary which is too long for the screen leaves out only whole years.
 - That every reply fits 80 columns by 24 rows, beyond the heights above.
-- Reading commands, `retry`, the wording of receipts, and the verdict. The prose of the `help` and
-  `rules` pages isn't checked against the game.
+- Reading commands, `retry`, the wording of receipts, and the verdict.
+- That every command which `help` shows is understood, that `rules` and `species` truly say who feeds
+  in which rain, and that `rules` names just the rain that never comes. These tests read the pages'
+  own words. The rest of their prose isn't checked against the game.
 - How often the forecast is right, that the wind holds for a year, and that seed 7 keeps its weather
   from one build to the next.
 
 ## What's checked as it runs
 The game stops with a panic, and doesn't print something false, if it's asked to move more grains than
-a place has, or finds no grain to honor after ten years. No test has reached either.
+a place has, finds no grain to honor after ten years, or meets a posting that's taller than a page.
+No test has reached any of these. A posting still fits if all 120 orders of a decade move its tenant.
