@@ -1,10 +1,9 @@
 # Notes
 
 ## Open questions about the spec
-- How large is "one screen"? It's taken to be 80 columns by 24 rows, one of them left for typing.
-- How many plants are "a few"? Three orders a season, in four seasons a year.
-- Which grain is "most distinguished"? The one spent on the most flowerings. Ties go to more spells
-  as a frog, then to more tenancies, then to the earlier arrival.
+- When have two games "looked the same"? It's taken to cover the service records as well as the
+  reports. A survey gives each tenant's meals, which the records show and the reports may not: if A
+  and B each hold 2 grains, and one eats a grain and leaks it, the tree doesn't say which.
 
 ## Rules that must always hold
 1. The books balance. Every grain that has landed is in exactly one place: loose on a branch, in a
@@ -16,14 +15,18 @@
    ground stays there.
 4. The same seed gives me the same dust, rain and forecasts, whatever I decide.
 5. An order that's refused changes nothing and costs me nothing.
-6. Every report fits one screen.
+6. Every report and survey fits one screen: 80 columns by 24 rows, one of them left for typing.
 7. A record's pages, read in order, give every posting once and whole.
 8. Every command that `help` shows is understood, and `rules` truly says who feeds in which rain.
+9. A survey is true. If the rain, dust and frog come as it supposed, the season does exactly what it said.
+10. A survey gives nothing away. Two games that have looked the same so far, but for the seed, get the
+    same survey, whatever weather is really coming.
+11. A survey changes nothing: no grain, record, order, undo or later season.
 
 ## Other rules that a player would notice
 The game's own `help`, `rules` and `species` pages (src/handbook.stet) give the rest.
 - The tree starts with moss in A, a diva in E and a tank in H. New tenants are free, and bring no grains.
-- Orders that aren't used don't carry over to the next season.
+- There are three orders a season, and four seasons a year. Orders that aren't used don't carry over.
 - Housing a species where it already lives is refused.
 - A tenant that's evicted or starved out leaves its grains loose in its flat.
 - The half that a moved tenant spills is rounded up. A leak's third is rounded down.
@@ -35,6 +38,24 @@ The game's own `help`, `rules` and `species` pages (src/handbook.stet) give the 
 - The dust forecast is 60% to 150% of the truth, rounded down. The windward side that it names is always right.
 - A forecast may name rain that its season never brings: a drought in the Great Rains, or a storm in
   the Dry Season. `rules` says that neither ever comes.
+- A survey (`if`) takes the tree as this season's orders have left it, even with no orders left. Once
+  the decade is over, one that's well formed is refused as `next` is.
+- A survey supposes the forecast's number of grains, or a last word from 0 to 50, in digits alone.
+  They're dealt in the repeating order A B A C B A B D when A and B are windward, and C D C A D C D B
+  when C and D are. The frog leaves what she holds on A or C, whichever is windward.
+- A rain's chance is given the forecast's rain and the time of year, by the odds that both are drawn
+  with, to the nearest whole percent. The four needn't total 100, and a rain at 0% is still surveyed.
+- A survey of one rain says what would befall each tenant in this order: "torn off", "flushed of N",
+  "frog takes N", "flowers", "leaks N", "starved out". Nothing is said where N is 0. For a tenant other
+  than moss that would remain and not flower, it adds the first that applies of "wrong light", "shaded"
+  and "needs N more". N is from what the tenant holds at the season's end.
+- Shade is judged when flowers are. So a neighbor who's torn off that season casts none, and nor does
+  one who only becomes overgrown in it, but one who's starved out in it still does.
+- A rain may be cut to two letters or more. An unknown rain, a number out of range or an extra word is
+  refused in one line that says what to type.
+- `help` shows `if`, and so does the line that counts the orders left, even when there are none.
+- The most distinguished grain is the one spent on the most flowerings. Ties go to more spells as a
+  frog, then to more tenancies, then to the earlier arrival.
 - The final report has the fortieth season's news directly under its heading, in the words of any
   season's report. It has no letters.
 - The final verdict compares you with "the fig next door": the same tree and weather, with wisps in
