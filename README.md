@@ -71,7 +71,7 @@ Reports
   most distinguished grain's, if that page exists. How a record is told is only tested.
 - A record's postings are divided into pages in order, each once and whole. That the page you ask for
   is the one printed is only tested.
- a farewell, the species that signs it lives in the flat that it's from.
+- Unless a letter is a farewell, the species that signs it lives in the flat that it's from.
 - The final report and each page of a record have at most 23 lines. So do a season's report, if its
   news wraps to at most five, and the reply to an order, if its receipt wraps to at most ten.
 
