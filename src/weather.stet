@@ -1,4 +1,5 @@
 // Ten years of weather, drawn from the seed alone before the player decides anything.
+import arrays
 import random { Rng }
 import ./tree { Flat }
 
@@ -19,7 +20,7 @@ pub table Side | flats: [Flat; 2] {
 }
 
 // The dust is in grains, for an average year. The odds are in tenths, in the order of Rain.
-pub table Quarter | title: Str    | least_dust: Int | most_dust: Int | rain_odds: [F64; 4] {
+pub table Quarter | title: Str    | least_dust: Int | most_dust: Int | rain_odds: [Int; 4] {
   great_rains     | "Great Rains" | 12              | 24             | [0, 2, 5, 3]
   late_rains      | "Late Rains"  | 4               | 10             | [1, 4, 4, 1]
   dry_season      | "Dry Season"  | 0               | 3              | [6, 3, 1, 0]
@@ -78,7 +79,8 @@ fn draw_weather(edit rng: Rng, time_of_year: Quarter, side: Side, dust_percent: 
   claim is_sound(result)
   claim is_seasonable(result.rain, time_of_year)
 
-  rain = Rain.all[rng.weighted(time_of_year.rain_odds) else panic("the odds add up to ten")]
+  odds = arrays.map(time_of_year.rain_odds, tenths => F64(tenths))
+  rain = Rain.all[rng.weighted(odds) else panic("the odds add up to ten")]
   grains = rng.between(time_of_year.least_dust, time_of_year.most_dust) * dust_percent / 100
   var dust = List<Flat>()
   for _ in 0..grains { dust.push(draw_landing(edit rng, side)) }
@@ -103,15 +105,40 @@ fn draw_landing(edit rng: Rng, windward: Side) -> Flat {
   side.flats[rng.below(2)]
 }
 
+const right_in_ten = 7
+
 // The forecast is right seven times in ten, and otherwise one step out.
 fn guess_rain(edit rng: Rng, rain: Rain) -> Rain {
   claim (Int(result) - Int(rain)).abs() <= 1
 
-  if rng.below(10) < 7 { return rain }
+  if rng.below(10) < right_in_ten { return rain }
   match rain {
     :drought => :showers
     :showers => if rng.below(2) == 0 { :drought } else { :downpour }
     :downpour => if rng.below(2) == 0 { :showers } else { :storm }
     :storm => :downpour
   }
+}
+
+// How many times in twenty `guess_rain` makes this guess. The driest and the wettest rain can only
+// be mistaken in one direction.
+fn guess_odds(guess: Rain, rain: Rain) -> Int {
+  match (Int(guess) - Int(rain)).abs() {
+    0 => 2 * right_in_ten
+    1 if rain is :drought | :storm => 2 * (10 - right_in_ten)
+    1 => 10 - right_in_ten
+    else => 0
+  }
+}
+
+// How many of 200 such seasons bring this rain after this guess.
+fn joint_odds(rain: Rain, guess: Rain, time_of_year: Quarter) -> Int {
+  time_of_year.rain_odds[Int(rain)] * guess_odds(guess, rain)
+}
+
+// The chance of a rain once `guess` has been forecast, to the nearest whole percent.
+pub fn chance(rain: Rain, guess: Rain, time_of_year: Quarter) -> Int {
+  all_odds = Rain.all.sum(other => joint_odds(other, guess, time_of_year))
+  joint_odds(rain, guess, time_of_year).mul_div(100, all_odds, :half_up)
+    else panic("any rain can be forecast at any time of year")
 }

@@ -52,3 +52,47 @@ test "a seed's weather is what it has always been" {
   expect landings == [60, 40, 92, 101]
   expect skies.sum(sky => sky.forecast.grains) == 278 and skies.sum(sky => sky.crossing_days) == 323
 }
+
+fn chances(time_of_year: Quarter, guess: Rain) -> List<Int> {
+  Rain.all.map(rain => chance(rain, guess, time_of_year))
+}
+
+// These were worked out by hand, from the odds of each rain and of each wrong forecast.
+test chances {
+  :great_rains, :drought  => [0, 100, 0, 0]
+  :great_rains, :showers  => [0, 65, 35, 0]
+  :great_rains, :downpour => [0, 6, 74, 19]
+  :great_rains, :storm    => [0, 0, 26, 74]
+  :late_rains, :drought   => [54, 46, 0, 0]
+  :late_rains, :showers   => [8, 76, 16, 0]
+  :late_rains, :downpour  => [0, 16, 76, 8]
+  :late_rains, :storm     => [0, 0, 46, 54]
+  :dry_season, :drought   => [90, 10, 0, 0]
+  :dry_season, :showers   => [44, 52, 4, 0]
+  :dry_season, :downpour  => [0, 39, 61, 0]
+  :dry_season, :storm     => [0, 0, 100, 0]
+  :first_rains, :drought  => [70, 30, 0, 0]
+  :first_rains, :showers  => [16, 73, 12, 0]
+  :first_rains, :downpour => [0, 20, 70, 10]
+  :first_rains, :storm    => [0, 0, 39, 61]
+}
+
+test "a rain's chance is how often it really follows that forecast" {
+  var seen = Map<(Quarter, Rain, Rain), Int>()
+  for seed in 0..10_000 {
+    for season, sky in decade(u64(seed)) {
+      seen.increment((quarter(season), sky.forecast.rain, sky.rain))
+    }
+  }
+
+  for time_of_year in Quarter.all {
+    for guess in Rain.all {
+      counts = Rain.all.map(rain => seen.get((time_of_year, guess, rain)) else 0)
+      for at, percent in chances(time_of_year, guess) {
+        // Half a point is for rounding, and one is for the luck of the draw.
+        expect (F64(100 * counts[at]) / F64(counts.sum()) - F64(percent)).abs() < 1.5
+        expect (percent == 0) == (counts[at] == 0)
+      }
+    }
+  }
+}
