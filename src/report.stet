@@ -1,5 +1,5 @@
 // The report that opens each season.
-import ./building { Building, Fortune, Order }
+import ./building { Building, Fortune, Incident, Order }
 import ./game { Game }
 import ./letters
 import ./screen { Lines }
@@ -39,15 +39,20 @@ pub fn last_season(game: Game) -> Lines {
   if sky.rain != sky.forecast.rain { text += " (not {rain_name(sky.forecast.rain)})" }
   text += ". {sky.dust.size.with_noun("grain")} landed, {lost} reached the ground."
 
+  var lines = screen.paragraph(text)
+  if not game.incidents.is_empty() { lines += screen.paragraph(news(game.incidents)) }
+  lines
+}
+
+// For example, "Flushed: A E. Torn off: B."
+pub fn news(incidents: [Incident]) -> Text {
   var fortunes = List<Text>()
   for fortune in Fortune.all {
-    flats = game.incidents.filter(it => it.fortune == fortune).map(it => it.flat.letter)
+    flats = incidents.filter(it => it.fortune == fortune).map(it => it.flat.letter)
     if not flats.is_empty() { fortunes.push("{fortune_name(fortune)}: {flats.join(" ")}.") }
   }
 
-  var lines = screen.paragraph(text)
-  if not fortunes.is_empty() { lines += screen.paragraph(fortunes.join(" ")) }
-  lines
+  fortunes.join(" ")
 }
 
 table fortune_name(fortune: Fortune) -> Str {
@@ -74,7 +79,7 @@ pub fn picture(game: Game) -> Lines {
 fn row(game: Game, floor: Floor, columns: [Flat?]) -> Text {
   var text = floor.name.pad_end(6)
   for column in columns {
-    shown = if column is some(flat) { cell(game, flat) } else { "" }
+    shown = if column is some(flat) { cell(game.building, flat) } else { "" }
     text += "{shown} ".pad_end(cell_width)
   }
 
@@ -82,20 +87,20 @@ fn row(game: Game, floor: Floor, columns: [Flat?]) -> Text {
 }
 
 // For example, "E diva*# 1/4 +2".
-fn cell(game: Game, flat: Flat) -> Text {
+pub fn cell(building: Building, flat: Flat) -> Text {
   var text = "{flat.letter} "
-  if game.building.tenant(flat) is some(tenant) {
+  if building.tenant(flat) is some(tenant) {
     text += tenant.species.name
     if tenant.fortune == :flowered { text += "*" }
     if tenant.is_overgrown() { text += "#" }
     if tenant.is_about_to_leave() { text += "!" }
-    text += " {game.building.held(flat)}"
+    text += " {building.held(flat)}"
     if tenant.species.bloom() is some(bloom) and bloom.suits(flat.floor) { text += "/{bloom.cost}" }
   } else {
     text += "(vacant)"
   }
 
-  loose = game.building.loose(flat)
+  loose = building.loose(flat)
   if loose > 0 { text += " +{loose}" }
   text
 }

@@ -48,7 +48,7 @@ test "the picture marks who has flowered, who is overgrown and who is leaving" (
   _ = play_at_random(seed, whim, game => {
     for flat in Flat.all {
       tenant = game.building.tenant(flat) else continue
-      shown = cell(game, flat)
+      shown = cell(game.building, flat)
       expect shown.has('#') == (tenant.growth >= 10)
       expect shown.has('!') == (tenant.seasons_unfed >= 4)
 
