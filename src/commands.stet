@@ -8,6 +8,7 @@ pub type Command =
   | undo
   | next
   | look
+  | survey(grains: Size?)
   | best_grain
   | grain(number: Int, page: Int)
   | help
@@ -25,7 +26,10 @@ pub table Mistake | message: Str {
   move_usage      | "Say from where to where, as in: move A C"
   prune_usage     | "Say which flat, as in: prune E"
   grain_usage     | "Say which grain, and perhaps which page, as in: grain 12 2"
+  survey_usage    | "Say nothing more, or how many grains from 0 to 50, as in: if 30"
 }
+
+const most_supposed_grains = 50
 
 pub fn parse(line: Str) -> Command {
   lowered = line.lower_ascii()
@@ -40,6 +44,9 @@ pub fn parse(line: Str) -> Command {
     ["undo" | "u"] => :undo
     ["next" | "n"] => :next
     ["look" | "l"] | [] => :look
+    ["if" | "i"] => :survey(none)
+    ["if" | "i", grains] => :survey(parse_dust(grains))
+    ["if" | "i", ..] => fail Mistake.survey_usage
     ["grain" | "g"] => :best_grain
     ["grain" | "g", number] => :grain(parse_number(number), 1)
     ["grain" | "g", number, page] => :grain(parse_number(number), parse_number(page))
@@ -57,6 +64,12 @@ fn parse_flat(word: Str) -> Flat { Flat.from_name(word) else fail Mistake.unknow
 
 fn parse_number(word: Str) -> Int { word.to_int() else fail Mistake.grain_usage }
 
+fn parse_dust(word: Str) -> Size {
+  grains = word.parse_digits(10) else fail Mistake.survey_usage
+  if grains > most_supposed_grains { fail Mistake.survey_usage }
+  grains
+}
+
 // The start of a name is enough.
 fn parse_species(word: Str) -> Species {
   Species.all.first_where(it => it.name.starts_with(word)) else fail Mistake.unknown_species
@@ -68,6 +81,8 @@ test parse {
   "move K a"     => :order(:move(:k, :a))
   "p c"          => :order(:prune(:c))
   "grain 12 2"   => :grain(12, 2)
+  "if"           => :survey(none)
+  "I 50"         => :survey(50)
   "h"            => :help
   "NEXT"         => :next
   ""             => :look
@@ -80,6 +95,7 @@ expect parse("next week") fails :unknown_command
 expect parse("prune") fails :prune_usage
 expect parse("grain of truth") fails :grain_usage
 expect parse("grain 1 2 3") fails :grain_usage
+expect parse(each("if 51", "if -1", "if 8 8", "if 99999999999999999999")) fails :survey_usage
 
 test "a word can be cut to a letter, unless it throws a decade away" {
   (word, rest) = each(

@@ -8,6 +8,7 @@ import ./handbook
 import ./ledger
 import ./report
 import ./screen { Lines }
+import ./survey
 
 pub type Session {
   game: Game,
@@ -98,7 +99,7 @@ fn Session.obey(edit self, command: Command) -> Lines {
   claim if succeeds {
     shows_grain_asked_for(command, @game, result)
   } else {
-    command is :order(_) | :next
+    command is :order(_) | :next | :survey(_)
   }
 
   claim if command is :order(order) { succeeds == (old @game).accepts(order) }
@@ -115,6 +116,10 @@ fn Session.obey(edit self, command: Command) -> Lines {
       @look()
     }
     :look => @look()
+    :survey(grains) => {
+      forecast = @game.forecast() else fail game.Refusal.term_is_over
+      survey.page(@game.building, forecast, grains)
+    }
     :best_grain => {
       best = biography.most_distinguished(@game.building.ledger.grains) else return [no_dust_yet]
       @service_record(best + 1, 1)
