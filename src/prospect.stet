@@ -1,7 +1,8 @@
 // What the coming season would do, found by letting it pass in a copy of the building.
 //
 // Nothing here is given a game or a seed, so it can't know what weather is really coming.
-import ./building { Building, Incident }
+import ./building { Building, Fortune, Incident, Tenant }
+import ./ledger { Entry, Event }
 import ./tree { Flat }
 import ./weather { Forecast, Rain, Side, Weather }
 
@@ -41,4 +42,69 @@ pub fn Prospect.flowerings(self) -> Size { @incidents.count(it => it.fortune == 
 // How many grains would reach the ground.
 pub fn Prospect.lost(self) -> Int {
   @later.ledger.count(:ground) - @earlier.ledger.count(:ground)
+}
+
+// How many grains the flat's tenant would eat.
+pub fn Prospect.eaten(self, flat: Flat) -> Size {
+  tenant = @earlier.tenant(flat) else return 0
+  @grains_affected(:absorbed(flat, tenant.species))
+}
+
+// What would befall a tenant, or keep it from flowering.
+pub type Note =
+  | torn_off
+  | flushed(Size)
+  | frog_takes(Size)
+  | flowers
+  | leaks(Size)
+  | starved
+  | wrong_light
+  | shaded
+  | needs(Int)
+
+pub fn Prospect.notes(self, flat: Flat) -> List<Note> {
+  Tenant { species, .. } = @earlier.tenant(flat) else return []
+  flushed = @grains_affected(:dropped(flat, species, :battered))
+  swallowed = @grains_affected(:swallowed(flat))
+  leaked = @grains_affected(:leaked(flat, species))
+
+  var notes = List<Note>()
+  if @befalls(flat, :torn_off) { notes.push(:torn_off) }
+  if flushed > 0 { notes.push(:flushed(flushed)) }
+  if swallowed > 0 { notes.push(:frog_takes(swallowed)) }
+  if @befalls(flat, :flowered) { notes.push(:flowers) }
+  if leaked > 0 { notes.push(:leaks(leaked)) }
+  if @befalls(flat, :starved) { notes.push(:starved) }
+  if @obstacle(flat) is some(reason) { notes.push(reason) }
+  notes
+}
+
+// The event has to be one that no order causes, since this season's orders have the same date.
+fn Prospect.grains_affected(self, event: Event) -> Size {
+  entry = Entry { season: @earlier.ledger.season, event }
+  @later.ledger.grains.count(grain => grain.record.has(entry))
+}
+
+fn Prospect.befalls(self, flat: Flat, fortune: Fortune) -> Bool {
+  @incidents.any(it => it.flat == flat and it.fortune == fortune)
+}
+
+// Why a tenant who would remain, and is of a kind that flowers, wouldn't.
+fn Prospect.obstacle(self, flat: Flat) -> Note? {
+  tenant = try @later.tenant(flat)
+  bloom = try tenant.species.bloom()
+  if @befalls(flat, :flowered) { return none }
+  if not bloom.suits(flat.floor) { return :wrong_light }
+  if @is_shaded_at_flowering(flat) { return :shaded }
+  :needs(bloom.cost - @later.held(flat))
+}
+
+// Flowers come after a storm has torn tenants off, but before any have grown or been starved out.
+// So neither the earlier building nor the later one has the right shade.
+fn Prospect.is_shaded_at_flowering(self, flat: Flat) -> Bool {
+  flat.above().any(upper => {
+    @earlier.tenant(upper) is some(tenant)
+      and tenant.is_overgrown()
+      and not @befalls(upper, :torn_off)
+  })
 }
