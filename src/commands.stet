@@ -2,13 +2,14 @@
 import ./building { Order }
 import ./species { Species }
 import ./tree { Flat }
+import ./weather { Rain }
 
 pub type Command =
   | order(Order)
   | undo
   | next
   | look
-  | survey(grains: Size?)
+  | survey(rain: Rain?, grains: Size?)
   | best_grain
   | grain(number: Int, page: Int)
   | help
@@ -22,11 +23,12 @@ pub table Mistake | message: Str {
   unknown_command | "The office has no form for that. Type help for a list."
   unknown_flat    | "There's no such flat. They run from A to K."
   unknown_species | "No such species has applied. Try moss, wisp, tank, diva or jewel."
+  unknown_rain    | "Say drought, showers, downpour or storm, or its first two letters, as in: if st"
   house_usage     | "Say who and where, as in: house wisp B"
   move_usage      | "Say from where to where, as in: move A C"
   prune_usage     | "Say which flat, as in: prune E"
   grain_usage     | "Say which grain, and perhaps which page, as in: grain 12 2"
-  survey_usage    | "Say nothing more, or how many grains from 0 to 50, as in: if 30"
+  survey_usage    | "Say which rain, or 0 to 50 grains, or both in that order, as in: if storm 30"
 }
 
 const most_supposed_grains = 50
@@ -44,8 +46,11 @@ pub fn parse(line: Str) -> Command {
     ["undo" | "u"] => :undo
     ["next" | "n"] => :next
     ["look" | "l"] | [] => :look
-    ["if" | "i"] => :survey(none)
-    ["if" | "i", grains] => :survey(parse_dust(grains))
+    ["if" | "i"] => :survey(none, none)
+    ["if" | "i", rain] if rain[0].is_letter() => :survey(parse_rain(rain), none)
+    ["if" | "i", grains] => :survey(none, parse_dust(grains))
+    ["if" | "i", rain, grains] if rain[0].is_letter() =>
+      :survey(parse_rain(rain), parse_dust(grains))
     ["if" | "i", ..] => fail Mistake.survey_usage
     ["grain" | "g"] => :best_grain
     ["grain" | "g", number] => :grain(parse_number(number), 1)
@@ -64,6 +69,12 @@ fn parse_flat(word: Str) -> Flat { Flat.from_name(word) else fail Mistake.unknow
 
 fn parse_number(word: Str) -> Int { word.to_int() else fail Mistake.grain_usage }
 
+// One letter isn't enough, since each begins the names of two rains.
+fn parse_rain(word: Str) -> Rain {
+  if word.size < 2 { fail Mistake.unknown_rain }
+  Rain.all.first_where(it => it.name.starts_with(word)) else fail Mistake.unknown_rain
+}
+
 fn parse_dust(word: Str) -> Size {
   grains = word.parse_digits(10) else fail Mistake.survey_usage
   if grains > most_supposed_grains { fail Mistake.survey_usage }
@@ -81,8 +92,9 @@ test parse {
   "move K a"     => :order(:move(:k, :a))
   "p c"          => :order(:prune(:c))
   "grain 12 2"   => :grain(12, 2)
-  "if"           => :survey(none)
-  "I 50"         => :survey(50)
+  "if"           => :survey(none, none)
+  "I 50"         => :survey(none, 50)
+  "If Storm 0"   => :survey(:storm, 0)
   "h"            => :help
   "NEXT"         => :next
   ""             => :look
@@ -96,6 +108,19 @@ expect parse("prune") fails :prune_usage
 expect parse("grain of truth") fails :grain_usage
 expect parse("grain 1 2 3") fails :grain_usage
 expect parse(each("if 51", "if -1", "if 8 8", "if 99999999999999999999")) fails :survey_usage
+
+expect parse(
+  each("if 8 storm", "if storm 51", "if storm showers", "if storm 8 8")
+) fails :survey_usage
+
+expect parse(each("if d", "if s 8", "if snow", "if storms")) fails :unknown_rain
+
+test "a rain can be cut to any start of its name that's two letters or longer" {
+  rain = each(Rain.all)
+  for size in 2..=rain.name.size {
+    expect parse("if {rain.name[..size]}") == :survey(rain, none)
+  }
+}
 
 test "a word can be cut to a letter, unless it throws a decade away" {
   (word, rest) = each(

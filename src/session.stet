@@ -99,7 +99,7 @@ fn Session.obey(edit self, command: Command) -> Lines {
   claim if succeeds {
     shows_grain_asked_for(command, @game, result)
   } else {
-    command is :order(_) | :next | :survey(_)
+    command is :order(_) | :next | :survey(_, _)
   }
 
   claim if command is :order(order) { succeeds == (old @game).accepts(order) }
@@ -116,9 +116,9 @@ fn Session.obey(edit self, command: Command) -> Lines {
       @look()
     }
     :look => @look()
-    :survey(grains) => {
+    :survey(rain, grains) => {
       forecast = @game.forecast() else fail game.Refusal.term_is_over
-      survey.page(@game.building, forecast, grains)
+      survey.page(@game.building, forecast, rain, grains)
     }
     :best_grain => {
       best = biography.most_distinguished(@game.building.ledger.grains) else return [no_dust_yet]

@@ -12,8 +12,15 @@ fn played(seed: u64, lines: [Str], seasons: Size = 0) -> Session {
 // The rows of a survey's tables, each on one line with single spaces.
 fn rows(reply: Lines) -> List<Text> { chronicle.rejoined(reply[4..]).map(row => unwrapped([row])) }
 
+// A survey of one rain has that rain's row, and then a row for each flat.
+fn rain_and_flats(reply: Lines) -> List<Text> {
+  ([reply[4]] + reply[7..18]).map(row => unwrapped([row]))
+}
+
+const mixed_tenants: [Str; 3] = ["house tank A", "house wisp B", "house jewel F"]
+
 test "a survey of every rain" {
-  var playing = played(2, ["house tank A", "house wisp B", "house jewel F"], 10)
+  var playing = played(2, mixed_tenants, 10)
 
   expect playing.answer("if").join("\n") == """
     == SURVEY OF THE COMING SEASON =========================== Year 3, Dry Season ==
@@ -25,6 +32,113 @@ test "a survey of every rain" {
     downpour      4%           1          8  Flowered: A.
     storm         0%           0         26  Flushed: A E F H. Torn off: B.
     """
+}
+
+test "a survey of one rain, and then of another with the forecast's dust again" {
+  var playing = played(2, mixed_tenants, 10)
+
+  expect playing.answer("if downpour 8").join("\n") == """
+    == SURVEY OF THE COMING SEASON =========================== Year 3, Dry Season ==
+    Supposing 8 grains: A 3, B 3, C 1, D 1. The frog leaves 2 more on A.
+
+    Rain      Chance  Flowerings  To ground
+    downpour      4%           2          9
+
+    Flat, afterwards  Eats  Meals  Notes
+    A tank* 2/6          5      8  flowers
+    B wisp*# 1/3         2     11  flowers
+    C (vacant)
+    D (vacant)
+    E diva 3/4 +9        2      8  leaks 1, shaded
+    F jewel 4            1      8  leaks 1, wrong light
+    G (vacant)
+    H tank 1/6 +1        1      9  frog takes 2, needs 5 more
+    I (vacant) +1
+    J (vacant)
+    K (vacant)
+
+    A tenant is overgrown (#) at 10 meals since it was housed or pruned.
+    """
+
+  reply = playing.answer("I ST")
+  expect reply[1].starts_with("Supposing 1 grain: A 1, B 0, C 0, D 0.")
+  expect rain_and_flats(reply) == [
+    "storm 0% 0 26",
+    "A tank 0/6 0 7 flushed of 3, needs 6 more",
+    "B (vacant) torn off",
+    "C (vacant)",
+    "D (vacant)",
+    "E diva 0/4 0 7 flushed of 2, needs 4 more",
+    "F jewel 0 0 7 flushed of 4, wrong light",
+    "G (vacant)",
+    "H tank 0/6 0 8 flushed of 2, needs 6 more",
+    "I (vacant)",
+    "J (vacant)",
+    "K (vacant)",
+  ]
+}
+
+test "a tenant who would be starved out has no meals to show" {
+  var playing = played(4, mixed_tenants, 8)
+  reply = playing.answer("if do")
+
+  expect reply[1] == "Supposing 8 grains: A 1, B 1, C 3, D 3. The frog leaves 1 more on C."
+  expect rain_and_flats(reply) == [
+    "downpour 26% 1 9",
+    "A tank 0/6 1 6 frog takes 1, needs 6 more",
+    "B wisp* 0/3 1 5 flowers",
+    "C (vacant)",
+    "D (vacant)",
+    "E (vacant) +3 starved out",
+    "F jewel 3 2 4 leaks 1, wrong light",
+    "G (vacant)",
+    "H (vacant) starved out",
+    "I (vacant) +1",
+    "J (vacant)",
+    "K (vacant)",
+  ]
+}
+
+test "showers without dust are surveyed, and then come as they were supposed" {
+  var playing = played(7, [
+    "house moss C", "house moss D", "house diva F", "next",
+    "house wisp A", "house wisp B", "house diva I", "next",
+  ])
+
+  expect unwrapped(playing.answer("look")).contains("Little or no dust")
+  reply = playing.answer("if showers")
+  expect reply[1] == "Supposing 0 grains: A 0, B 0, C 0, D 0."
+  expect rain_and_flats(reply) == [
+    "showers 52% 0 0",
+    "A wisp 2/3 0 1 needs 1 more",
+    "B wisp 0/3 0 0 needs 3 more",
+    "C moss 4 0 2 leaks 2",
+    "D moss 6 0 2 leaks 2",
+    "E diva 2/4 0 1 needs 2 more",
+    "F diva 2/4 +2 3 1 leaks 1, needs 2 more",
+    "G (vacant) +2",
+    "H tank 0/6 0 0 needs 6 more",
+    "I diva 0/4 +4 0 0 needs 4 more",
+    "J (vacant)",
+    "K (vacant)",
+  ]
+
+  dusty = playing.answer("if showers 10")
+  expect dusty[1] == "Supposing 10 grains: A 1, B 1, C 4, D 4."
+  expect rows(dusty)[0].starts_with("showers 52% 1 ")
+  expect dusty[7].starts_with("A wisp* 0/3  ") and dusty[9].starts_with("C moss 7  ")
+
+  next = playing.answer("next")
+  expect next[1].starts_with("Last season: showers. 0 grains landed")
+  expect_same_tree(reply, next)
+}
+
+// The survey's first column has just what the report's tree has.
+fn expect_same_tree(surveyed: Lines, reported: Lines) {
+  crown = reported.find_where(line => line.starts_with("crown")) else panic("the tree is drawn")
+  drawn = [0, 2, 4, 6, 8].map(at => reported[crown + at][6..].cut_text("* just flowered").0)
+  cells = surveyed[7..18].map(row => row.cut_text("  ").0)
+  expect unwrapped([drawn.join(" ")]) == cells.join(" ")
 }
 
 test "a survey follows this season's orders, even the last, and can't be undone" {
@@ -52,11 +166,15 @@ test "a forecast of rain that never comes leaves just one rain that can" {
 
 test "three decades that open alike get the same survey, though their rain differs" {
   var games = [41, 72, 75].map(seed => Session(u64(seed)))
-  first = games[0].answer("if")
-  expect rows(first) == ["drought 0% 0 0", "showers 6% 0 0", "downpour 74% 0 12", "storm 19% 0 13"]
+  expect rows(games[0].answer("if"))
+    == ["drought 0% 0 0", "showers 6% 0 0", "downpour 74% 0 12", "storm 19% 0 13"]
+
+  for line in ["if", "if drought", "if showers", "if downpour", "if storm"] {
+    first = games[0].answer(line)
+    expect games[1].answer(line) == first and games[2].answer(line) == first
+  }
 
   for at, rain in ["a downpour", "showers", "a storm"] {
-    expect games[at].answer("if") == first
     expect games[at].answer("next")[1].starts_with("Last season: {rain}")
   }
 }
@@ -66,13 +184,27 @@ test "a number of grains holds for that survey alone" {
   usual = playing.answer("if")
 
   expect playing.answer("if 50")[1] == "Supposing 50 grains: A 6, B 6, C 19, D 19."
+  reply = playing.answer("if storm 50")
+  expect reply[1] == "Supposing 50 grains: A 6, B 6, C 19, D 19."
+  expect rows(reply)[0] == "storm 19% 0 44"
   expect playing.answer("if 0")[1] == "Supposing 0 grains: A 0, B 0, C 0, D 0."
   expect playing.answer("if") == usual
 }
 
+test "a survey that's badly formed is refused in one line, and costs nothing" {
+  var playing = played(41, [], each(0, 40))
+  before = playing.answer("look")
+  reply =
+    playing.answer(each("if d", "if s", "if snow", "if 51", "if -1", "if 8 storm", "if storm 8 8"))
+
+  expect reply.size == 1 and screen.fits(reply) and reply[0].contains("as in: if st")
+  expect playing.answer("look") == before
+}
+
 test "once the decade is over, a survey is refused until it's retried" {
   var playing = played(7, [], 40)
-  expect playing.answer("if") == ["Your ten years are up. Type retry to have them again."]
+  expect playing.answer(each("if", "if storm"))
+    == ["Your ten years are up. Type retry to have them again."]
 
   _ = playing.answer("retry")
   var fresh = Session(7)
