@@ -29,6 +29,7 @@ pub fn notice(seed: u64) -> Lines {
         prune E        cut a tenant back; it drops all of its grains
         undo           withdraw the latest of this season's orders
 
+        if, if storm   what the rain would do; if storm 8 supposes 8 grains of dust
         next           let the season pass
         look           see the tree (an empty line does too)
         species        who can live here, and what they need

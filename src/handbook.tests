@@ -37,6 +37,8 @@ test "the notice lists every command, in words that mean that command" {
     :order(:move(:k, :a)),
     :order(:prune(:e)),
     :undo,
+    :survey(none, none),
+    :survey(:storm, none),
     :next,
     :look,
     :species,
@@ -61,6 +63,11 @@ test "the notice's example of cutting words short is its first command" {
   page = unwrapped(notice(7))
   example = page.cut_text("cut to a letter, as in ").1 else panic("there's an example")
   expect commands.parse(example.cut('.').0) == commands.parse(listed_commands()[0])
+}
+
+test "the notice's example of supposing some dust does that" {
+  expect unwrapped(notice(7)).contains("; if storm 8 supposes 8 grains")
+  expect commands.parse("if storm 8") == :survey(:storm, 8)
 }
 
 // Plays a season in which one grain lands on the tenant.

@@ -115,10 +115,11 @@ pub fn books(building: Building) -> Text {
 pub fn outlook(game: Game) -> Lines {
   forecast = game.forecast() else return []
   advice = if game.orders_left == 0 {
-    "No orders left. Type next to let the season pass, or undo."
+    "No orders left. Type if for a survey, next to let the season pass, or undo."
   } else {
+    // With two or three orders left, this fills the line.
     "{game.orders_left.with_noun("order")} left: house SPECIES FLAT, move FLAT FLAT, prune FLAT."
-      + " Or next, help."
+      + " Or next, if, help"
   }
 
   [forecast_line(forecast), advice]

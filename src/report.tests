@@ -37,8 +37,17 @@ test "a season's report" {
     A, moss: "A beetle walked across us. We wish it minuted."
 
     Forecast: probably a downpour. About 3 grains, mostly on C and D.
-    3 orders left: house SPECIES FLAT, move FLAT FLAT, prune FLAT. Or next, help.
+    3 orders left: house SPECIES FLAT, move FLAT FLAT, prune FLAT. Or next, if, help
     """
+}
+
+test "the line that counts the orders left shows if, even when there are none" {
+  var game = Game(7)
+  for flat in [Flat.b, :c, :d].first_items(each(0..=3)) { game.give_order(:house(:wisp, flat)) }
+  advice = outlook(game)[1]
+
+  expect advice.contains(" left") and advice.replace(",", "").words().has("if")
+  expect screen.fits([advice])
 }
 
 test "the picture marks who has flowered, who is overgrown and who is leaving" (
