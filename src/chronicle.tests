@@ -5,6 +5,7 @@ import ./building { Fortune }
 import ./model { Model, Speck }
 import ./species { Species }
 import ./weather { Rain, Weather }
+import ./tree { Flat }
 
 pub data Chronicle {
   career: List<Text> = [
@@ -142,6 +143,18 @@ pub fn best_number(model: Model, skies: [Weather]) -> Int {
   best
 }
 
+pub fn cell(plain: Model, flat: Flat) -> Text {
+  loose = plain.count(:loose(flat))
+  lying = if loose == 0 { "" } else { " +{loose}" }
+  lodger = plain.lodgers.get(flat) else return "{flat.name.upper_ascii()} (vacant){lying}"
+  marks = [(lodger.is_in_flower, "*"), (lodger.meals >= 10, "#"), (lodger.fasts >= 4, "!")]
+    .filter(it => it.0)
+    .map(it => it.1)
+    .join("")
+  needed = if model.price(lodger.species, flat) is some(grains) { "/{grains}" } else { "" }
+  "{flat.name.upper_ascii()} {lodger.species.name}{marks} {plain.count(:held(flat))}{needed}{lying}"
+}
+
 pub fn books(model: Model) -> Text {
   loose = model.specks.count(speck => speck.spot is :loose(_))
   held = model.specks.count(speck => speck.spot is :held(_))
@@ -157,6 +170,12 @@ pub fn news(model: Model, sky: Weather, lost: Int) -> Text {
   var text = "Last season: {rain_name(sky.rain)}"
   if sky.forecast.rain != sky.rain { text += " (not {rain_name(sky.forecast.rain)})" }
   text += ". {sky.dust.size.with_noun("grain")} landed, {lost} reached the ground."
+  text + fortunes(model)
+}
+
+// Each sentence has a space before it.
+pub fn fortunes(model: Model) -> Text {
+  var text = ""
   for (fortune, label) in [
     (Fortune.flowered, "Flowered"),
     (:battered, "Flushed"),

@@ -26,6 +26,7 @@ pub data Model {
   specks: List<Speck> = [],
   incidents: List<Incident> = [],
   flowerings: List<Species> = [],
+  in_shade: List<Flat> = [],  // when last season's flowers were judged
 }
 
 table downstairs(flat: Flat) -> Spot {
@@ -175,6 +176,7 @@ pub fn Model.pass_season(edit self, sky: Weather) {
   if is_mild and stocked.last() is some(flat) { @shift(:held(flat), :frog, :swallowed(flat), 2) }
 
   // 4 and 5. Flowers and leaks.
+  @in_shade = Flat.all.filter(flat => @upstairs(flat).any(it => it.meals >= 10))
   for flat in @occupied() {
     has_flowered = @flower(flat)
     @lodgers[flat].is_in_flower = has_flowered
@@ -249,7 +251,7 @@ fn Model.dine(edit self, flat: Flat, rain: Rain) -> Bool {
 fn Model.flower(edit self, flat: Flat) -> Bool {
   species = @lodgers[flat].species
   grains = price(species, flat) else return false
-  if @count(:held(flat)) < grains or @upstairs(flat).any(it => it.meals >= 10) { return false }
+  if @count(:held(flat)) < grains or @in_shade.has(flat) { return false }
   @shift(:held(flat), downstairs(flat), :flowered(flat, species), grains)
   @note(flat, :flowered)
   @flowerings.push(species)

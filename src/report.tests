@@ -82,18 +82,6 @@ test "a storm's damage is listed on a line of its own" {
     == ["Last season: a storm. 11 grains landed, {lost} reached the ground.", "Flushed: C."]
 }
 
-fn modeled_cell(plain: Model, flat: Flat) -> Text {
-  loose = plain.count(:loose(flat))
-  lying = if loose == 0 { "" } else { " +{loose}" }
-  lodger = plain.lodgers.get(flat) else return "{flat.name.upper_ascii()} (vacant){lying}"
-  marks = [(lodger.is_in_flower, "*"), (lodger.meals >= 10, "#"), (lodger.fasts >= 4, "!")]
-    .filter(it => it.0)
-    .map(it => it.1)
-    .join("")
-  needed = if model.price(lodger.species, flat) is some(grains) { "/{grains}" } else { "" }
-  "{flat.name.upper_ascii()} {lodger.species.name}{marks} {plain.count(:held(flat))}{needed}{lying}"
-}
-
 fn modeled_forecast(forecast: Forecast) -> Text {
   flats = if forecast.side == :left { "A and B" } else { "C and D" }
   "Forecast: probably {chronicle.rain_name(forecast.rain)}. " + match forecast.grains {
@@ -126,7 +114,7 @@ test "every figure in a season's report is the model's" (seed: u64, whim: u64) {
     }
 
     for at, floor in Floor.all {
-      cells = Flat.all.filter(flat => flat.floor == floor).map(flat => modeled_cell(plain, flat))
+      cells = Flat.all.filter(flat => flat.floor == floor).map(flat => chronicle.cell(plain, flat))
       drawn = lines[crown + 2 * at].cut_text("* just flowered").0
       expect chronicle.unwrapped([drawn]) == "{floor.name} {cells.join(" ")}"
     }

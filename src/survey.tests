@@ -1,6 +1,12 @@
-// These tests type their commands and read the replies, as a player would.
+// These tests read the pages as a player would.
+import random { Rng }
+import ./building { Fortune }
 import ./chronicle { unwrapped }
+import ./ledger { Event }
+import ./model { Model }
+import ./plays { play_both }
 import ./session { Session }
+import ./weather { Weather }
 
 fn played(seed: u64, lines: [Str], seasons: Size = 0) -> Session {
   var playing = Session(seed)
@@ -209,4 +215,165 @@ test "once the decade is over, a survey is refused until it's retried" {
   _ = playing.answer("retry")
   var fresh = Session(7)
   expect playing.answer("if") == fresh.answer("if")
+}
+
+// The weather that the ticket says to suppose. Real dust lands in any order, so this is shuffled.
+fn modeled_sky(real: Weather, rain: Rain, grains: Int, edit rng: Rng) -> Weather {
+  order = if real.forecast.side == :left { "abacbabd" } else { "cdcadcdb" }
+  var dust = List.filled_by(grains, at => Flat.all[Int(order[at % 8] - 'a')])
+  rng.shuffle(edit dust)
+  Weather { ..real, rain, dust, frog_perch: if real.forecast.side == :left { :a } else { :c } }
+}
+
+fn modeled_season(before: Model, sky: Weather) -> Model {
+  var after = copy before
+  after.pass_season(sky)
+  after
+}
+
+// A rain's row, as far as its two counts.
+fn modeled_counts(before: Model, after: Model, sky: Weather) -> Text {
+  percent = weather.chance(sky.rain, sky.forecast.rain, weather.quarter(before.season))
+  flowerings = after.flowerings.size - before.flowerings.size
+  "{sky.rain.name} {percent}% {flowerings} {after.count(:ground) - before.count(:ground)}"
+}
+
+fn modeled_flats(before: Model, after: Model) -> List<Text> {
+  var events = List<Event>()
+  for at, speck in after.specks {
+    written_before = before.specks.get(at)?.diary.size else 0
+    for entry in speck.diary[written_before..] { events.push(entry.event) }
+  }
+
+  Flat.all.map(flat => {
+    var row = chronicle.cell(after, flat)
+    if after.lodgers.get(flat) is some(lodger) {
+      row += " {events.count(it => it is :absorbed(spot, _) and spot == flat)} {lodger.meals}"
+    }
+
+    "{row} {modeled_notes(after, events, flat).join(", ")}".trim_end()
+  })
+}
+
+fn modeled_notes(after: Model, events: [Event], flat: Flat) -> List<Text> {
+  fortunes: List<Fortune> = after.incidents.filter(it => it.flat == flat).map(it => it.fortune)
+  flushed = events.count(it => it is :dropped(spot, _, :battered) and spot == flat)
+  swallowed = events.count(it => it == :swallowed(flat))
+  leaked = events.count(it => it is :leaked(spot, _) and spot == flat)
+  candidates: List<(Bool, Text)> = [
+    (fortunes.has(:torn_off), "torn off"),
+    (flushed > 0, "flushed of {flushed}"),
+    (swallowed > 0, "frog takes {swallowed}"),
+    (fortunes.has(:flowered), "flowers"),
+    (leaked > 0, "leaks {leaked}"),
+    (fortunes.has(:starved), "starved out"),
+  ]
+
+  var notes = candidates.filter(it => it.0).map(it => it.1)
+  if after.lodgers.get(flat) is some(lodger)
+      and lodger.species != :moss
+      and not lodger.is_in_flower {
+    notes.push(match model.price(lodger.species, flat) {
+      none => "wrong light"
+      some(_) if after.in_shade.has(flat) => "shaded"
+      some(grains) => {
+        // A tenant that had enough, in good light, would have flowered.
+        expect after.count(:held(flat)) < grains
+        "needs {grains - after.count(:held(flat))} more"
+      }
+    })
+  }
+
+  notes
+}
+
+// Surveys a decade of random play, and returns the rows about flats.
+fn compare_with_model(seed: u64, whim: u64) -> List<Text> {
+  skies = weather.decade(seed)
+  var rng = random.new(whim +% 1), seen = List<Text>()
+  _ = play_both(seed, whim, (game, before) => {
+    forecast = game.forecast() else return
+
+    // One turn in four keeps this quick.
+    if rng.below(4) > 0 { return }
+    asked: Size? = if rng.below(2) == 0 { none } else { rng.below(51) }
+    var compared = List<Text>()
+    for rain in Rain.all {
+      sky = modeled_sky(skies[before.season], rain, asked else forecast.grains, edit rng)
+      after = modeled_season(before, sky)
+      counts = modeled_counts(before, after, sky)
+      flats = modeled_flats(before, after)
+      reply = page(game.building, forecast, rain, asked)
+      expect screen.fits(reply) and rain_and_flats(reply) == [counts] + flats
+
+      shares = [Flat.a, :b, :c, :d].map(flat => "{flat.letter} {sky.dust.count(it => it == flat)}")
+      in_frog = before.count(:frog)
+      frog = if in_frog == 0 {
+        ""
+      } else {
+        " The frog leaves {in_frog} more on {sky.frog_perch.letter}."
+      }
+
+      expect reply[1] == "Supposing {sky.dust.size.with_noun("grain")}: {shares.join(", ")}.{frog}"
+      compared.push(counts + chronicle.fortunes(after))
+      seen += flats
+    }
+
+    reply = page(game.building, forecast, none, asked)
+    expect screen.fits(reply) and rows(reply) == compared
+  })
+
+  seen
+}
+
+test "every figure and word of a survey is what the model's season does" (seed: u64, whim: u64) {
+  _ = compare_with_model(seed, whim)
+}
+
+test "the model is tried on every note" {
+  var seen = List<Text>()
+  for seed in 0..5 { seen += compare_with_model(u64(seed), u64(seed)) }
+
+  for note in [
+    "torn off", "flushed", "frog", "flowers", "leaks", "starved", "light", "shaded", "needs",
+  ] {
+    expect seen.any(row => row.contains(note))
+  }
+}
+
+test "a real season that comes as it was supposed is reported as it was surveyed" {
+  var times = 0
+  for seed in 0..40 {
+    var playing = played(u64(seed), mixed_tenants), rng = random.new(0)
+
+    // The fortieth season's report has no tree.
+    for real in weather.decade(u64(seed))[..39] {
+      supposed = modeled_sky(real, real.rain, real.dust.size, edit rng)
+      is_frog_empty = unwrapped(playing.answer("look")).contains(" 0 in frog")
+      surveyed = playing.answer("if {real.rain.name} {real.dust.size}")
+      reported = playing.answer("next")
+      if Flat.all.all(
+        flat => real.dust.count(it => it == flat) == supposed.dust.count(it => it == flat)
+      ) and (is_frog_empty or real.frog_perch == supposed.frog_perch) {
+        expect_same_tree(surveyed, reported)
+        lost = surveyed[4].words().last() else panic("the row ends with the grains lost")
+        expect unwrapped(reported).contains("landed, {lost} reached the ground.")
+        if not real.dust.is_empty() { times += 1 }
+      }
+    }
+  }
+
+  expect times >= 50
+}
+
+test "any two decades that open with the same report get the same survey" {
+  var surveys = Map<Lines, Lines>()
+  for seed in 0..500 {
+    var playing = played(u64(seed), mixed_tenants)
+    reply = playing.answer("if") + playing.answer("if downpour")
+    expect surveys.get_or_insert(playing.answer("look"), reply) == reply
+  }
+
+  // So most were compared with another.
+  expect surveys.size < 250
 }
