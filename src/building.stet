@@ -4,7 +4,7 @@ part season
 import ./ledger { Entry, Event, Ledger, Mishap }
 import ./species { Species }
 import ./tree { Flat }
-import ./weather { Rain, Weather }
+import ./weather { Rain }
 
 pub const overgrown_after = 10
 pub const leaves_after = 6

@@ -65,13 +65,7 @@ test "orders that make no sense are refused" {
 
 // Passes a season in which this many grains land on A.
 fn Building.endure(edit self, rain: Rain, grains: Size = 0) -> List<Incident> {
-  @pass_season(Weather {
-    rain,
-    dust: List.filled(grains, Flat.a),
-    crossing_days: 7,
-    frog_perch: :d,
-    forecast: weather.Forecast { rain, grains, side: :left },
-  })
+  @pass_season(rain, List.filled(grains, Flat.a), :d)
 }
 
 test "on a bare tree, dust lies in a drought, drops a floor in showers, and is otherwise lost" {

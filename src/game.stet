@@ -121,7 +121,8 @@ pub fn Game.pass_season(edit self) {
   }
 
   if @is_over() { fail Refusal.term_is_over }
-  @incidents = @building.pass_season(@decade[@season()])
+  sky = @decade[@season()]
+  @incidents = @building.pass_season(sky.rain, sky.dust, sky.frog_perch)
   for incident in @incidents {
     if incident.fortune == :flowered { @flowerings.push(incident.species) }
   }

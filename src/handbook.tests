@@ -3,7 +3,7 @@ import ./building { Building }
 import ./chronicle { unwrapped }
 import ./commands { Mistake }
 import ./session { Session }
-import ./weather { Quarter, Rain, Weather }
+import ./weather { Quarter, Rain }
 
 test "the rain that the rules say never comes is just the rain that never does" {
   var seen = Set<(Quarter, Rain)>()
@@ -74,7 +74,7 @@ test "the notice's example of supposing some dust does that" {
 fn really_feeds(species: Species, rain: Rain) -> Bool {
   var flats = Building()
   flats.carry_out(:house(species, :a))
-  _ = flats.pass_season(Weather { ..weather.decade(7)[0], rain, dust: [:a] })
+  _ = flats.pass_season(rain, [:a], :a)
   flats.ledger.grains[0].record.any(entry => entry.event == :absorbed(:a, species))
 }
 

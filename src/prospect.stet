@@ -4,7 +4,7 @@
 import ./building { Building, Fortune, Incident, Tenant }
 import ./ledger { Entry, Event }
 import ./tree { Flat }
-import ./weather { Forecast, Rain, Side, Weather }
+import ./weather { Rain, Side }
 
 table dealing_order(windward: Side) -> [Flat; 8] {
   :left  => [:a, :b, :a, :c, :b, :a, :b, :d]
@@ -24,16 +24,9 @@ pub type Prospect {
   pub readonly incidents: List<Incident>,
 }
 
-pub fn Prospect.new(building: Building, forecast: Forecast, rain: Rain, grains: Size) -> Prospect {
+pub fn Prospect.new(building: Building, rain: Rain, grains: Size, windward: Side) -> Prospect {
   var later = copy building
-  incidents = later.pass_season(Weather {
-    rain,
-    dust: deal(grains, forecast.side),
-    crossing_days: 0,  // Only a service record reads this.
-    frog_perch: frog_perch(forecast.side),
-    forecast,
-  })
-
+  incidents = later.pass_season(rain, deal(grains, windward), frog_perch(windward))
   Prospect { earlier: building, later, incidents }
 }
 

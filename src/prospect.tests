@@ -11,10 +11,9 @@ expect (frog_perch(:left), frog_perch(:right)) == (:a, :c)
 test "only the grains that would fall this season count as lost" {
   var game = Game(7)
   game.pass_season()
-  forecast = game.forecast() else panic("the decade has just begun")
 
   expect game.building.ledger.count(:ground) > 0
-  expect Prospect(game.building, forecast, :drought, 50).lost() == 0
+  expect Prospect(game.building, :drought, 50, :left).lost() == 0
 }
 
 // Carries out the orders in an empty tree.
@@ -24,9 +23,7 @@ fn housing(orders: [Order]) -> Building {
   flats
 }
 
-fn Building.pass_drought(edit self, dust: List<Flat>) {
-  _ = @pass_season(Weather { ..weather.decade(7)[0], rain: :drought, dust })
-}
+fn Building.pass_drought(edit self, dust: List<Flat>) { _ = @pass_season(:drought, dust, :a) }
 
 // A wisp in A has had these meals and then these seasons without, and a diva has just moved in
 // below.
@@ -35,7 +32,7 @@ fn beneath_a_wisp(meals: Size, fasts: Size, rain: Rain, grains: Size) -> Prospec
   for _ in 0..meals { flats.pass_drought([:a]) }
   for _ in 0..fasts { flats.pass_drought([]) }
   flats.carry_out(:house(:diva, :e))
-  Prospect(flats, Forecast { rain, grains, side: :left }, rain, grains)
+  Prospect(flats, rain, grains, :left)
 }
 
 test "a neighbor who only becomes overgrown this season casts no shade yet" {
@@ -63,8 +60,7 @@ test "a tenant can lose its grains and be starved out in one season" {
 }
 
 test "the frog dines before a tank can flower or leak" {
-  forecast = Forecast { rain: :showers, grains: 16, side: :left }
-  outcome = Prospect(housing([:house(:tank, :a)]), forecast, :showers, 16)
+  outcome = Prospect(housing([:house(:tank, :a)]), :showers, 16, :left)
 
   expect outcome.eaten(:a) == 6
   expect outcome.notes(:a) == [:frog_takes(2), :leaks(1), :needs(3)]

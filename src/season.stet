@@ -72,9 +72,14 @@ spec fn only_drained(earlier: Ledger, later: Ledger) -> Bool {
 }
 
 // Returns what befell the tenants.
-pub fn Building.pass_season(edit self, sky: Weather) -> List<Incident> {
+pub fn Building.pass_season(
+  edit self,
+  rain: Rain,
+  dust: [Flat],
+  frog_perch: Flat,
+) -> List<Incident> {
   // The building's entire income is the dust.
-  claim @ledger.grains.size == old @ledger.grains.size + sky.dust.size
+  claim @ledger.grains.size == old @ledger.grains.size + dust.size
   claim @ledger.season == old @ledger.season + 1
 
   // Each grain lands where the weather says, and the frog leaves all that she had on its perch.
@@ -83,27 +88,26 @@ pub fn Building.pass_season(edit self, sky: Weather) -> List<Incident> {
     added = @ledger.tally(entry) - (old @ledger).tally(entry)
     match entry.event {
       _ if entry.season != old @ledger.season => added == 0
-      :landed(flat) => added == sky.dust.count_of(flat)
-      :returned(flat) => added
-        == if flat == sky.frog_perch { (old @ledger).count(:frog) } else { 0 }
-      else => added == 0 or rain_allows(sky.rain, entry.event)
+      :landed(flat) => added == dust.count_of(flat)
+      :returned(flat) => added == if flat == frog_perch { (old @ledger).count(:frog) } else { 0 }
+      else => added == 0 or rain_allows(rain, entry.event)
     }
   }
 
   // The frog has at most two grains. She never passes up a stocked tank in showers or a downpour.
-  claim @ledger.count(:frog) <= if sky.rain is :showers | :downpour { 2 } else { 0 }
-  claim if sky.rain is :showers | :downpour { has_frog_dined(@ledger) }
+  claim @ledger.count(:frog) <= if rain is :showers | :downpour { 2 } else { 0 }
+  claim if rain is :showers | :downpour { has_frog_dined(@ledger) }
 
   // Each flowering that's reported was paid for in full, and no grain is spent on any other.
   claim paid_for(old @ledger, @ledger, [], result)
 
   var incidents = List<Incident>()
-  for at, flat in sky.dust {
+  for at, flat in dust {
     invariant @ledger.count(:frog) == (old @ledger).count(:frog)
     invariant every entry: Entry {
       @ledger.tally(entry)
         == (old @ledger).tally(entry) + match entry.event {
-          :landed(spot) if entry.season == @ledger.season => sky.dust[..at].count_of(spot)
+          :landed(spot) if entry.season == @ledger.season => dust[..at].count_of(spot)
           else => 0
         }
     }
@@ -111,14 +115,14 @@ pub fn Building.pass_season(edit self, sky: Weather) -> List<Incident> {
     @ledger.land(flat)
   }
 
-  @ledger.post_all(:returned(sky.frog_perch))
+  @ledger.post_all(:returned(frog_perch))
   spec arrived = @ledger
-  fed = @rain(sky.rain, edit incidents)
-  if sky.rain.is_useful() { @feed_frog() }
+  fed = @rain(rain, edit incidents)
+  if rain.is_useful() { @feed_frog() }
   for flat in Flat.all {
-    invariant weathered(arrived, @ledger, sky.rain) and paid_for(arrived, @ledger, [], incidents)
+    invariant weathered(arrived, @ledger, rain) and paid_for(arrived, @ledger, [], incidents)
 
-    @flower_or_leak(flat, sky.rain, edit incidents)
+    @flower_or_leak(flat, rain, edit incidents)
   }
 
   // This comes last, so that a tenant who becomes overgrown does no harm until it has been

@@ -46,7 +46,7 @@ fn supposition(building: Building, forecast: Forecast, grains: Size) -> Text {
 fn every_rain(building: Building, forecast: Forecast, grains: Size) -> Lines {
   var lines = Lines()
   for rain in Rain.all {
-    outcome = Prospect(building, forecast, rain, grains)
+    outcome = Prospect(building, rain, grains, forecast.side)
     row = rain_row(rain, chance(building, forecast, rain), outcome)
     if outcome.incidents.is_empty() {
       lines.push(row)
@@ -59,7 +59,7 @@ fn every_rain(building: Building, forecast: Forecast, grains: Size) -> Lines {
 }
 
 fn one_rain(building: Building, forecast: Forecast, rain: Rain, grains: Size) -> Lines {
-  outcome = Prospect(building, forecast, rain, grains)
+  outcome = Prospect(building, rain, grains, forecast.side)
   var rows: List<List<Text>> = [["Flat, afterwards", "Eats", "Meals", "Notes"]]
   for flat in Flat.all { rows.push(flat_row(outcome, flat)) }
 
