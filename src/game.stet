@@ -1,6 +1,7 @@
 // One superintendent's ten years.
 import ./building { Building, Incident, Order }
 import ./ledger { Entry, Event }
+import ./prospect { Prospect }
 import ./species { Species }
 import ./weather { Forecast, Weather }
 
@@ -102,6 +103,18 @@ pub fn Game.give_order(edit self, order: Order) {
   @orders_left -= 1
 }
 
+// Whether a season left just the tenants, books and news that a survey of its rain is read from, if
+// its dust and frog came as that survey supposed.
+spec fn comes_true(earlier: Building, sky: Weather, later: Building, news: [Incident]) -> Bool {
+  windward = sky.forecast.side
+  if prospect.deal(sky.dust.size, windward) returns dust
+      and sky.dust == dust
+      and sky.frog_perch == prospect.frog_perch(windward)
+      and Prospect(earlier, sky.rain, sky.dust.size, windward) returns outcome {
+    identical(later, outcome.later) and news == outcome.incidents
+  }
+}
+
 pub fn Game.pass_season(edit self) {
   claim fails == (old self).is_over()
   claim if fails { identical(self, old self) } else { @season() == (old self).season() + 1 }
@@ -118,6 +131,11 @@ pub fn Game.pass_season(edit self) {
   claim if succeeds {
     @flowerings
       == old @flowerings + @incidents.filter(it => it.fortune == :flowered).map(it => it.species)
+  }
+
+  // A survey is true.
+  claim if succeeds {
+    comes_true(old @building, @decade[(old self).season()], @building, @incidents)
   }
 
   if @is_over() { fail Refusal.term_is_over }

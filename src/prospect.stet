@@ -12,6 +12,8 @@ table dealing_order(windward: Side) -> [Flat; 8] {
 }
 
 pub fn deal(grains: Size, windward: Side) -> List<Flat> {
+  claim result.size == grains and every flat in result { flat.floor == :crown }
+
   order = dealing_order(windward)
   List.filled_by(grains, at => order[at % order.size])
 }

@@ -36,6 +36,7 @@ pub fn Session.answer(edit self, line: Str) -> Lines {
   claim if commands.parse(line) fails _ { identical(self, old self) }
   claim if commands.parse(line) returns command { takes_effect(command, old self, self) }
   claim if commands.parse(line) returns command { shows_grain_asked_for(command, @game, result) }
+  claim if commands.parse(line) returns command { shows_survey_asked_for(command, @game, result) }
 
   @obey(commands.parse(line)) catch e {
     match e {
@@ -70,6 +71,15 @@ spec fn shows_grain_asked_for(command: Command, game: Game, reply: Lines) -> Boo
   }
 }
 
+// A survey is made from the building and the forecast alone, so it can't give away what's coming.
+spec fn shows_survey_asked_for(command: Command, game: Game, reply: Lines) -> Bool {
+  if command is :survey(rain, grains)
+      and game.forecast() is some(forecast)
+      and survey.page(game.building, forecast, rain, grains) returns lines {
+    reply == lines
+  }
+}
+
 // Whether `later` is the session after this command. Neither a refusal nor reading changes
 // anything, not even what undo would do, and only undo and retry take anything out of the books.
 spec fn takes_effect(command: Command, earlier: Session, later: Session) -> Bool {
@@ -97,12 +107,13 @@ fn Session.obey(edit self, command: Command) -> Lines {
   claim takes_effect(command, old self, self)
   claim if fails { identical(self, old self) }
   claim if succeeds {
-    shows_grain_asked_for(command, @game, result)
+    shows_grain_asked_for(command, @game, result) and shows_survey_asked_for(command, @game, result)
   } else {
     command is :order(_) | :next | :survey(_, _)
   }
 
   claim if command is :order(order) { succeeds == (old @game).accepts(order) }
+  claim if command is :survey(_, _) { fails == (old @game).is_over() }
 
   match command {
     :order(order) => @give_order(order)

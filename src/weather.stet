@@ -138,6 +138,11 @@ fn joint_odds(rain: Rain, guess: Rain, time_of_year: Quarter) -> Int {
 
 // The chance of a rain once `guess` has been forecast, to the nearest whole percent.
 pub fn chance(rain: Rain, guess: Rain, time_of_year: Quarter) -> Int {
+  claim 0 <= result <= 100
+
+  // It's 0% for just the rain that can't come.
+  claim (result > 0) == (is_seasonable(rain, time_of_year) and (Int(guess) - Int(rain)).abs() <= 1)
+
   all_odds = Rain.all.sum(other => joint_odds(other, guess, time_of_year))
   joint_odds(rain, guess, time_of_year).mul_div(100, all_odds, :half_up)
     else panic("any rain can be forecast at any time of year")
