@@ -217,7 +217,22 @@ test "once the decade is over, a survey is refused until it's retried" {
   expect playing.answer("if") == fresh.answer("if")
 }
 
-// The weather that the ticket says to suppose. Real dust lands in any order, so this is shuffled.
+test "news of every flat wraps under its own column, and fits the screen" {
+  // Each diva eats three grains and leaks one, and then goes five seasons without.
+  var flats = Building()
+  for flat in Flat.all { flats.carry_out(:house(:diva, flat)) }
+  _ = flats.pass_season(:downpour, prospect.deal(200, :left), :a)
+  for _ in 0..5 { _ = flats.pass_season(:drought, [], :a) }
+  reply = page(flats, Forecast { rain: :storm, grains: 0, side: :left }, none, none)
+
+  expect screen.fits(reply)
+  expect reply.last_items(2) == [
+    "storm         0%           0         32  Flushed: A B C D E F G H I J K. Starved",
+    "                                         out: A B C D E F G H I J K.",
+  ]
+}
+
+// The weather that NOTES.md says to suppose. Real dust lands in any order, so this is shuffled.
 fn modeled_sky(real: Weather, rain: Rain, grains: Int, edit rng: Rng) -> Weather {
   order = if real.forecast.side == :left { "abacbabd" } else { "cdcadcdb" }
   var dust = List.filled_by(grains, at => Flat.all[Int(order[at % 8] - 'a')])

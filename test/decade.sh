@@ -24,6 +24,17 @@ weather() { sed -n -e '/^Last season/s/ landed.*//p' -e '/^Forecast/p' "$1" | un
 weather first > first.weather
 weather idle | diff - first.weather
 
+# Surveys of the most dust, before every season, each fit a screen and leave the game as it was.
+{ orders; echo grain; } | awk '/^n(ext)?$/ { print "if 50\nif storm 50\nif showers 50" } { print }' |
+  "$PROGRAM" 3 > surveyed
+awk '
+  /^== / { is_survey = /SURVEY/; surveys += is_survey; rows = 0 }
+  is_survey && (++rows > 23 || length > 80) { bad = 1 }
+  !is_survey { print }
+  END { exit bad || surveys != 120 }
+' surveyed > unsurveyed
+diff first unsurveyed
+
 # A line of ten megabytes is just another mistake.
 { head -c 10000000 /dev/zero | tr '\0' x; printf '\nquit\n'; } | "$PROGRAM" 3 > long
 grep -q 'no form for that' long
