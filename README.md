@@ -30,6 +30,46 @@ the rest. A first season might go:
 
 Nothing is saved. `retry` starts the same decade again, and so does running it with the same seed.
 
+## Asking what the rain would do
+`if`, or `i`, surveys the coming season for free, with the tree as your orders have left it. It
+supposes the forecast's dust, and compares the four rains. Here it is with seed 2, after
+`house tank A`, `house wisp B`, `house jewel F` and ten seasons:
+
+    == SURVEY OF THE COMING SEASON =========================== Year 3, Dry Season ==
+    Supposing 1 grain: A 1, B 0, C 0, D 0. The frog leaves 2 more on A.
+
+    Rain      Chance  Flowerings  To ground
+    drought      44%           1          0  Flowered: A.
+    showers      52%           1          0  Flowered: A.
+    downpour      4%           1          8  Flowered: A.
+    storm         0%           0         26  Flushed: A E F H. Torn off: B.
+
+Name a rain to see each flat, and end with a number from 0 to 50 to suppose that many grains. Two
+letters of a rain are enough. This is `if downpour 8`:
+
+    == SURVEY OF THE COMING SEASON =========================== Year 3, Dry Season ==
+    Supposing 8 grains: A 3, B 3, C 1, D 1. The frog leaves 2 more on A.
+
+    Rain      Chance  Flowerings  To ground
+    downpour      4%           2          9
+
+    Flat, afterwards  Eats  Meals  Notes
+    A tank* 2/6          5      8  flowers
+    B wisp*# 1/3         2     11  flowers
+    C (vacant)
+    D (vacant)
+    E diva 3/4 +9        2      8  leaks 1, shaded
+    F jewel 4            1      8  leaks 1, wrong light
+    G (vacant)
+    H tank 1/6 +1        1      9  frog takes 2, needs 5 more
+    I (vacant) +1
+    J (vacant)
+    K (vacant)
+
+    A tenant is overgrown (#) at 10 meals since it was housed or pruned.
+
+Real dust is scattered at random and the frog picks her own perch, so a season may still surprise you.
+
 ## What's proved
 The proofs are about the game's state, and stop where it's put into words. They cover calls that
 return, so they don't rule out a crash.
@@ -64,6 +104,17 @@ Seasons
   that the frog never has more than two, and never ends such a season with none while a tank has any.
 - Each flowering that's counted was paid for in full, and no grain is spent on one that isn't counted.
 
+Surveys
+- A survey changes nothing, not even what `undo` would do. Once its words are parsed, it's refused
+  exactly when the decade is over.
+- Its page is worked out from your question, the tenants, the books so far and the forecast, and from
+  nothing else. So neither the seed nor the weather to come can show in it.
+- If the rain and the frog come as it supposed, and the grains land where and in the order that it
+  dealt them, the season leaves exactly the tenants, books and news that the survey was read from.
+  Reading its figures and notes from those is only tested, and so is dust that lands in another order.
+- A rain's chance is 0% exactly when its time of year never brings it, or it's more than a step from
+  the forecast. The other percentages are only tested.
+
 Reports
 - Grains are ranked for distinction as NOTES.md says, ties included. Counting each one's flowerings,
   frogs and tenancies is only tested.
@@ -85,6 +136,9 @@ src/chronicle.tests), which shares none of the game's rules. It does use the gam
   and compared with each season's news.
 - The news and figures in a season's report and in the final report, including the number of its
   grain and the fig's count.
+- Every figure and note in a survey, and the dust and perch that it supposes. Its flats and its grains
+  to the ground are also compared with the next report, in real seasons that came as it supposed. Its
+  chances are compared with a table worked by hand, and with the weather of 10,000 decades.
 - That a letter's topic is true of its writer, and that the most urgent come first.
 - That a summary which is too long for the screen leaves out only whole years.
 - That every reply fits 80 columns by 24 rows, beyond the heights above.
@@ -97,5 +151,6 @@ src/chronicle.tests), which shares none of the game's rules. It does use the gam
 
 ## What's checked as it runs
 The game stops with a panic, and doesn't print something false, if it's asked to move more grains than
-a place has, finds no grain to honor after ten years, or meets a posting that's taller than a page.
-No test has reached any of these. A posting still fits if all 120 orders of a decade move its tenant.
+a place has, finds no grain to honor after ten years, meets a posting that's taller than a page, or
+is asked for the chances after a forecast that can't be made. No test has reached any of these.
+A posting still fits if all 120 orders of a decade move its tenant.
