@@ -1,5 +1,4 @@
 // Ten years of weather, drawn from the seed alone before the player decides anything.
-import arrays
 import random { Rng }
 import ./tree { Flat }
 
@@ -79,7 +78,7 @@ fn draw_weather(edit rng: Rng, time_of_year: Quarter, side: Side, dust_percent: 
   claim is_sound(result)
   claim is_seasonable(result.rain, time_of_year)
 
-  odds = arrays.map(time_of_year.rain_odds, tenths => F64(tenths))
+  odds = time_of_year.rain_odds.map(tenths => F64(tenths))
   rain = Rain.all[rng.weighted(odds) else panic("the odds add up to ten")]
   grains = rng.between(time_of_year.least_dust, time_of_year.most_dust) * dust_percent / 100
   var dust = List<Flat>()
