@@ -108,12 +108,14 @@ Surveys
 - A survey changes nothing, not even what `undo` would do. Once its words are parsed, it's refused
   exactly when the decade is over.
 - Its page is worked out from your question, the tenants, the books so far and the forecast, and from
-  nothing else. So neither the seed nor the weather to come can show in it.
+  nothing else. So neither the seed nor the weather to come can show in it. The forecast includes the
+  year's windward side, even when it reads "Little or no dust".
 - If the rain and the frog come as it supposed, and the grains land where and in the order that it
-  dealt them, the season leaves exactly the tenants, books and news that the survey was read from.
-  Reading its figures and notes from those is only tested, and so is dust that lands in another order.
+  dealt them, the season leaves exactly the tenants, books and news of the survey's trial season.
+  That the page runs the trial that you asked for, and tells it rightly, is only tested. So is dust
+  that lands in another order.
 - A rain's chance is 0% exactly when its time of year never brings it, or it's more than a step from
-  the forecast. The other percentages are only tested.
+  the forecast. The other percentages, and that the page prints the right ones, are only tested.
 
 Reports
 - Grains are ranked for distinction as NOTES.md says, ties included. Counting each one's flowerings,
