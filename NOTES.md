@@ -1,9 +1,9 @@
 # Notes
 
 ## Open questions about the spec
-- When have two games "looked the same"? It's taken to cover the service records as well as the
-  reports. A survey gives each tenant's meals, which the records show and the reports may not: if A
-  and B each hold 2 grains, and one eats a grain and leaks it, the tree doesn't say which.
+- What should `grain J` do when J has more than 22 grains? The ticket gives each grain a line, but a
+  report has to fit one screen (rule 6). It's taken that such a list comes in pages, as a long record
+  does. It isn't rare: with seed 5 and 13 `next`s, E has 23 grains.
 
 ## Rules that must always hold
 1. The books balance. Every grain that has landed is in exactly one place: loose on a branch, in a
@@ -15,13 +15,17 @@
    ground stays there.
 4. The same seed gives me the same dust, rain and forecasts, whatever I decide.
 5. An order that's refused changes nothing and costs me nothing.
-6. Every report and survey fits one screen: 80 columns by 24 rows, one of them left for typing.
+6. Every report, survey and list fits one screen: 80 columns by 24 rows, one of them left for typing.
 7. A record's pages, read in order, give every posting once and whole.
 8. Every command that `help` shows is understood, and `rules` truly says who feeds in which rain.
 9. A survey is true. If the rain, dust and frog come as it supposed, the season does exactly what it said.
 10. A survey gives nothing away. Two games that have looked the same so far, but for the seed, get the
-    same survey, whatever weather is really coming.
+    same survey, whatever weather is really coming. "Looked the same" covers service records as well
+    as reports.
 11. A survey changes nothing: no grain, record, order, undo or later season.
+12. A flat's list of grains is true. Each grain that it names is where it says, with the honors that its
+    record gives, and the heading's count agrees with the tree.
+13. Asking for a flat's list changes nothing: no grain, record, order, undo or later season.
 
 ## Other rules that a player would notice
 The game's own `help`, `rules` and `species` pages (src/handbook.stet) give the rest.
@@ -56,6 +60,14 @@ The game's own `help`, `rules` and `species` pages (src/handbook.stet) give the 
 - `help` shows `if`, and so does the line that counts the orders left, even when there are none.
 - The most distinguished grain is the one spent on the most flowerings. Ties go to more spells as a
   frog, then to more tenancies, then to the earlier arrival.
+- `grain J` lists the grains in J's tenant or loose in J, as this season's orders have left them, the
+  most distinguished first. What the frog holds is in no flat. It's free, and works with no orders
+  left and once the decade is over. `help` shows it.
+- For a flat with no grains, the whole reply is "There are no grains in E.", even before any dust has
+  landed, and whatever page is asked for. A single letter after K is told that there's no such flat.
+- A list of up to 22 grains is one page. A longer one has 21 on a page, and then "Type grain J 2 for
+  more.", until the rest fit. Every page's heading counts the whole flat. A page that the list doesn't
+  have is refused in one line.
 - The final report has the fortieth season's news directly under its heading, in the words of any
   season's report. It has no letters.
 - The final verdict compares you with "the fig next door": the same tree and weather, with wisps in
