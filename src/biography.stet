@@ -7,7 +7,7 @@ pub fn flowerings(grain: Grain) -> Size { grain.record.count(it => it.event is :
 fn spells_as_frog(grain: Grain) -> Size { grain.record.count(it => it.event is :swallowed(_)) }
 fn tenancies(grain: Grain) -> Size { grain.record.count(it => it.event is :absorbed(_, _)) }
 
-fn distinction(grain: Grain) -> (Int, Int, Int) {
+pub fn distinction(grain: Grain) -> (Int, Int, Int) {
   (flowerings(grain), spells_as_frog(grain), tenancies(grain))
 }
 

@@ -7,6 +7,7 @@ import ./game { Game }
 import ./handbook
 import ./ledger
 import ./report
+import ./roster
 import ./screen { Lines }
 import ./survey
 
@@ -136,6 +137,7 @@ fn Session.obey(edit self, command: Command) -> Lines {
       @service_record(best + 1, 1)
     }
     :grain(number, page) => @service_record(number, page)
+    :grains_in(flat) => roster.page(@game.building, flat)
     :help => @notice()
     :rules => handbook.rules()
     :species => handbook.applicants()

@@ -1,0 +1,102 @@
+// These tests read the lists as a player would.
+import ./session { Session }
+
+fn played(seed: u64, lines: [Str], seasons: Size) -> Session {
+  var playing = Session(seed)
+  for line in lines { _ = playing.answer(line) }
+  for _ in 0..seasons { _ = playing.answer("next") }
+  playing
+}
+
+const mixed_tenants: [Str; 3] = ["house tank A", "house wisp B", "house jewel F"]
+
+test "a flat has no grains before any dust has landed, and asking costs no order" {
+  var playing = Session(7)
+
+  expect playing.answer("grain E") == ["There are no grains in E."]
+  expect playing.answer("grain L") == ["There's no such flat. They run from A to K."]
+  expect playing.answer("grain") == ["No dust has landed yet."]
+  expect playing.answer("look").any(line => line.starts_with("3 orders left"))
+}
+
+test "a flat's grains are listed under a heading that counts them" {
+  var playing = played(2, mixed_tenants, 10)
+
+  expect playing.answer("grain E") == [
+    "== GRAINS IN FLAT E ================================================ 3 grains ==",
+    "No. 37, in the diva: 3 flowerings, 5 tenancies, once a frog.",
+    "No. 44, in the diva: 1 flowering, 2 tenancies.",
+    "No. 74, loose: 0 flowerings, 1 tenancy.",
+  ]
+}
+
+test "of grains with the same honors, the earlier arrival is listed first" {
+  var playing = played(2, mixed_tenants, 10)
+
+  expect playing.answer("g j") == [
+    "== GRAINS IN FLAT J ================================================ 6 grains ==",
+    "No. 54, loose: 3 flowerings, 3 tenancies.",
+    "No. 62, loose: 3 flowerings, 3 tenancies.",
+    "No. 65, loose: 2 flowerings, 2 tenancies.",
+    "No. 67, loose: 2 flowerings, 2 tenancies.",
+    "No. 79, loose: 1 flowering, 1 tenancy.",
+    "No. 82, loose: 1 flowering, 1 tenancy.",
+  ]
+}
+
+test "what the frog holds is in no flat until she sets it down" {
+  var playing = played(2, mixed_tenants, 10)
+  for number in [14, 19] {
+    expect playing.answer("grain {number}").any(line => line.ends_with("Currently a frog."))
+  }
+
+  expect playing.answer("GRAIN H") == [
+    "== GRAINS IN FLAT H ================================================ 3 grains ==",
+    "No. 35, loose: 2 flowerings, 4 tenancies, once a frog.",
+    "No. 83, in the tank: 0 flowerings, 1 tenancy.",
+    "No. 85, in the tank: 0 flowerings, 1 tenancy.",
+  ]
+
+  _ = playing.answer("next")
+  expect playing.answer("grain A") == [
+    "== GRAINS IN FLAT A ================================================ 5 grains ==",
+    "No. 19, in the tank: 4 flowerings, 8 tenancies, 3 times a frog.",
+    "No. 14, in the tank: 4 flowerings, 7 tenancies, twice a frog.",
+    "No. 75, in the tank: 0 flowerings, 1 tenancy.",
+    "No. 96, in the tank: 0 flowerings, 1 tenancy.",
+    "No. 98, in the tank: 0 flowerings, 1 tenancy.",
+  ]
+}
+
+fn novices(numbers: [Int], whereabouts: Str) -> Lines {
+  numbers.map(number => "No. {number}, {whereabouts}: 0 flowerings, 1 tenancy.")
+}
+
+test "a list follows this season's orders and their undoing, even with no orders left" {
+  var playing = played(7, [], 1)
+  at_first = playing.answer("grain A")
+  expect at_first[1..] == novices([2, 8, 13, 14], "in the moss")
+
+  _ = playing.answer("move A C")
+  expect playing.answer("grain A")[1..] == novices([2, 8], "loose")
+  expect playing.answer("grain C")[1..] == novices([13, 14], "in the moss")
+
+  _ = playing.answer("house wisp C")
+  expect playing.answer("prune E").any(line => line.starts_with("No orders left"))
+  expect playing.answer("grain C")[1..] == novices([13, 14], "loose")
+
+  for _ in 0..3 { _ = playing.answer("undo") }
+  expect playing.answer("grain A") == at_first
+  expect playing.answer("grain C") == ["There are no grains in C."]
+}
+
+test "flats can be listed once the decade is over" {
+  var playing = played(7, [], 40)
+
+  expect playing.answer("grain B") == [
+    "== GRAINS IN FLAT B ================================================= 1 grain ==",
+    "No. 292, loose: 0 flowerings, 0 tenancies.",
+  ]
+  expect playing.answer("grain D")[1..]
+    == [289, 290, 291].map(number => "No. {number}, loose: 0 flowerings, 0 tenancies.")
+}
