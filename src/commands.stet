@@ -12,7 +12,7 @@ pub type Command =
   | survey(rain: Rain?, grains: Size?)
   | best_grain
   | grain(number: Int, page: Int)
-  | grains_in(Flat)
+  | grains_in(Flat, page: Int)
   | help
   | rules
   | species
@@ -54,7 +54,9 @@ pub fn parse(line: Str) -> Command {
       :survey(parse_rain(rain), parse_dust(grains))
     ["if" | "i", ..] => fail Mistake.survey_usage
     ["grain" | "g"] => :best_grain
-    ["grain" | "g", flat] if is_one_letter(flat) => :grains_in(parse_flat(flat))
+    ["grain" | "g", flat] if is_one_letter(flat) => :grains_in(parse_flat(flat), 1)
+    ["grain" | "g", flat, page] if is_one_letter(flat) =>
+      :grains_in(parse_flat(flat), parse_number(page))
     ["grain" | "g", number] => :grain(parse_number(number), 1)
     ["grain" | "g", number, page] => :grain(parse_number(number), parse_number(page))
     ["grain" | "g", ..] => fail Mistake.grain_usage
@@ -97,8 +99,8 @@ test parse {
   "p c"          => :order(:prune(:c))
   "grain 12 2"   => :grain(12, 2)
   "grain 7"      => :grain(7, 1)
-  "grain J"      => :grains_in(:j)
-  "g g"          => :grains_in(:g)
+  "grain J"      => :grains_in(:j, 1)
+  "g g 2"        => :grains_in(:g, 2)
   "if"           => :survey(none, none)
   "I 50"         => :survey(none, 50)
   "If Storm 0"   => :survey(:storm, 0)
@@ -114,7 +116,7 @@ expect parse("next week") fails :unknown_command
 expect parse("prune") fails :prune_usage
 expect parse("grain of truth") fails :grain_usage
 expect parse("grain 1 2 3") fails :grain_usage
-expect parse(each("grain L", "g z")) fails :unknown_flat
+expect parse(each("grain L", "g z", "grain L 2")) fails :unknown_flat
 expect parse(each("grain AB", "grain ?", "grain A B", "grain 1 A")) fails :grain_usage
 expect parse(each("if 51", "if -1", "if 8 8", "if 99999999999999999999")) fails :survey_usage
 

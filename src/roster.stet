@@ -38,9 +38,22 @@ fn row(number: Int, grain: Grain) -> Text {
   "No. {number}, {whereabouts}: {biography.honors(grain)}."
 }
 
-pub fn page(building: Building, flat: Flat) -> Lines {
-  rows = ranked(building, flat).map(at => row(at + 1, building.ledger.grains[at]))
-  if rows.is_empty() { return ["There are no grains in {flat.letter}."] }
+// A page has a heading, and a line that says what to type for more. The last page needs no such
+// line, and so has room for one more grain.
+const grains_a_page = screen.height - 2
 
-  [screen.heading("Grains in flat {flat.letter}", rows.size.with_noun("grain"))] + rows
+// Pages are numbered from 1.
+pub fn page(building: Building, flat: Flat, page_number: Int) -> Lines {
+  listed = ranked(building, flat)
+  if listed.is_empty() { return ["There are no grains in {flat.letter}."] }
+
+  last_page = max(1, (listed.size - 1).ceil_div(grains_a_page))
+  if not (1 <= page_number <= last_page) { return ["That flat's list has no such page."] }
+
+  heading = screen.heading("Grains in flat {flat.letter}", listed.size.with_noun("grain"))
+  rest = listed[(page_number - 1) * grains_a_page..]
+  rows = rest.map(at => row(at + 1, building.ledger.grains[at]))
+  if page_number == last_page { return [heading] + rows }
+
+  [heading] + rows[..grains_a_page] + ["Type grain {flat.letter} {page_number + 1} for more."]
 }

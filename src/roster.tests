@@ -100,3 +100,54 @@ test "flats can be listed once the decade is over" {
   expect playing.answer("grain D")[1..]
     == [289, 290, 291].map(number => "No. {number}, loose: 0 flowerings, 0 tenancies.")
 }
+
+test "a list of 22 grains just fills the screen" {
+  var playing = played(433, [], 5)
+  reply = playing.answer("grain E")
+
+  expect reply[0].ends_with("= 22 grains ==") and screen.fits(reply)
+  expect reply.count(line => line.starts_with("No. ")) == 22
+}
+
+test "a list of 23 grains goes on to a second page" {
+  var playing = played(5, [], 13)
+  first = playing.answer("grain E")
+  second = playing.answer("grain E 2")
+
+  expect first[0].ends_with("= 23 grains ==") and second[0] == first[0]
+  expect first.size == 23 and first.last() == "Type grain E 2 for more."
+  expect second.size == 3
+  for number in ["0", "3", "9223372036854775807", "-9223372036854775808"] {
+    expect playing.answer("grain E {number}") == ["That flat's list has no such page."]
+  }
+}
+
+// Reads the first page, and then each that the one before says to type. Returns the heading, which
+// they have to share, and all their rows.
+fn whole_list(building: Building, flat: Flat) -> Lines {
+  var whole: Lines = [page(building, flat, 1)[0]], number = 1
+  loop {
+    reply = page(building, flat, number)
+    expect screen.fits(reply) and reply[0] == whole[0]
+    whole += reply[1..]
+    number += 1
+    if whole.last() != "Type grain {flat.letter} {number} for more." { break }
+
+    // A page is only turned when it's full, and for more than its last line could have held.
+    expect reply.size == 23 and page(building, flat, number).size > 2
+    _ = whole.pop()
+  }
+
+  beyond: Lines = if whole.size == 1 { whole } else { ["That flat's list has no such page."] }
+  expect page(building, flat, number) == beyond
+  whole
+}
+
+test "however many grains a flat has, its pages fit and give each once" {
+  count = each(0..=130)
+  var building = Building()
+  _ = building.pass_season(:drought, List.filled(count, Flat.b), :a)
+
+  expect whole_list(building, :b)[1..]
+    == List.filled_by(count, at => "No. {at + 1}, loose: 0 flowerings, 0 tenancies.")
+}

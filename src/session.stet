@@ -137,7 +137,7 @@ fn Session.obey(edit self, command: Command) -> Lines {
       @service_record(best + 1, 1)
     }
     :grain(number, page) => @service_record(number, page)
-    :grains_in(flat) => roster.page(@game.building, flat)
+    :grains_in(flat, page) => roster.page(@game.building, flat, page)
     :help => @notice()
     :rules => handbook.rules()
     :species => handbook.applicants()
