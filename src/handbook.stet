@@ -35,9 +35,9 @@ pub fn notice(seed: u64) -> Lines {
         species        who can live here, and what they need
         rules          how rain, flowers and the frog work
         grain 12       a grain's service record (with no number, the best so far)
+        grain J        the grains that are in a flat, the most distinguished first
         retry          start this decade again, in the same weather
         help, quit     this notice, and the way out
-
       Most words can be cut to a letter, as in h w b. Press Enter to see the tree.
       """,
   )

@@ -44,6 +44,7 @@ test "the notice lists every command, in words that mean that command" {
     :species,
     :rules,
     :grain(12, 1),
+    :grains_in(:j, 1),
     :retry,
     :help,
     :quit,
