@@ -143,6 +143,25 @@ pub fn best_number(model: Model, skies: [Weather]) -> Int {
   best
 }
 
+// A row for each grain in the flat. The most distinguished of those left is picked again and again.
+pub fn grains_in(plain: Model, flat: Flat, skies: [Weather]) -> List<Text> {
+  var left = List<((Int, Int, Int, Int), Text)>(), rows = List<Text>()
+  for at, speck in plain.specks {
+    whereabouts = match speck.spot {
+      :loose(here) if here == flat => "loose"
+      :held(here) if here == flat => "in the {plain.lodgers[flat].species.name}"
+      else => continue
+    }
+
+    told = Chronicle(speck, skies)
+    rank = (told.flowerings, told.frogs, told.tenancies, -at)
+    left.push((rank, "No. {at + 1}, {whereabouts}: {told.honors()}"))
+  }
+
+  while left.find_max_by(it => it.0) is some(best) { rows.push(left.remove(best).1) }
+  rows
+}
+
 pub fn cell(plain: Model, flat: Flat) -> Text {
   loose = plain.count(:loose(flat))
   lying = if loose == 0 { "" } else { " +{loose}" }

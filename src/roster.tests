@@ -1,5 +1,9 @@
 // These tests read the lists as a player would.
+import ./chronicle
+import ./plays { play_both }
+import ./report
 import ./session { Session }
+import ./weather
 
 fn played(seed: u64, lines: [Str], seasons: Size) -> Session {
   var playing = Session(seed)
@@ -150,4 +154,27 @@ test "however many grains a flat has, its pages fit and give each once" {
 
   expect whole_list(building, :b)[1..]
     == List.filled_by(count, at => "No. {at + 1}, loose: 0 flowerings, 0 tenancies.")
+}
+
+// Adds up the grains that a cell of the tree shows: "E diva 1/4 +2" has three.
+fn grains_shown(cell: Str) -> Int {
+  cell.words().filter_map(word => word.cut('/').0.to_int()).sum()
+}
+
+test "every list is the model's, and its count is the tree's" (seed: u64, whim: u64) {
+  skies = weather.decade(seed)
+  _ = play_both(seed, whim, (game, model) => {
+    for flat in Flat.all {
+      whole = whole_list(game.building, flat)
+      expect whole[1..] == chronicle.grains_in(model, flat, skies)
+
+      count = grains_shown(report.cell(game.building, flat))
+      if count == 0 {
+        expect whole == ["There are no grains in {flat.letter}."]
+      } else {
+        expect whole[0].starts_with("== GRAINS IN FLAT {flat.letter} =")
+        expect whole[0].ends_with("= {count.with_noun("grain")} ==")
+      }
+    }
+  })
 }

@@ -145,7 +145,7 @@ fn Session.expect_same_as(self, plain: Model) {
 // Random text is almost never a command, so this types real ones.
 const asides: List<Text> = [
   "look", "", "help", "rules", "species", "grain", "grain 9", "grain 9 2", "house", "?!",
-  "if", "if storm 50",
+  "if", "if storm 50", "grain E", "grain J", "grain J 2",
 ]
 
 test "a typed decade, with undo, follows the model a screen at a time" (seed: u64, whim: u64) {

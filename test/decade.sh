@@ -35,6 +35,22 @@ awk '
 ' surveyed > unsurveyed
 diff first unsurveyed
 
+# So does each page of every flat's list, asked for after every line. Moss hoards enough for two.
+hoard() { printf 'look\nh m b\nh m e\np a\nu\n'; yes next | head -n 40; echo grain; }
+hoard | "$PROGRAM" 5 > hoarded
+hoard | while read -r line; do
+  echo "$line"
+  for flat in A B C D E F G H I J K; do printf 'grain %s\ngrain %s 2\n' $flat $flat; done
+done | "$PROGRAM" 5 > listed
+grep -q 'Type grain E 2 for more' listed
+awk '
+  /^== GRAINS IN FLAT/ { rows = 0 }
+  /^(== GRAINS IN FLAT|No\. |Type grain [A-K] )/ { if (++rows > 23 || length > 80) bad = 1; next }
+  !/^(There are no grains in|That flat.s list has no such page)/ { print }
+  END { exit bad }
+' listed > unlisted
+diff hoarded unlisted
+
 # A line of ten megabytes is just another mistake.
 { head -c 10000000 /dev/zero | tr '\0' x; printf '\nquit\n'; } | "$PROGRAM" 3 > long
 grep -q 'no form for that' long
