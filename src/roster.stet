@@ -12,11 +12,49 @@ fn is_in(place: Place, flat: Flat) -> Bool {
   }
 }
 
+// Whether the grain is loose in the flat, or in the tenant who really lives there.
+spec fn is_found_in(building: Building, flat: Flat, grain: Grain) -> Bool {
+  grain.place() == :loose(flat)
+    or (building.tenant(flat) is some(tenant) and grain.place() == :tenant(flat, tenant.species))
+}
+
+// The order of the final report, in which ties go to the earlier arrival.
+spec fn goes_before(grains: [Grain], one: Int, other: Int) -> Bool {
+  0 <= one < grains.size
+    and 0 <= other < grains.size
+    and if one < other {
+      not biography.outranks(grains[other], grains[one])
+    } else {
+      biography.outranks(grains[one], grains[other])
+    }
+}
+
 // Returns the positions in the books of the flat's grains, the most distinguished first.
 fn ranked(building: Building, flat: Flat) -> List<Size> {
+  claim every at in result {
+    at < building.ledger.grains.size and is_found_in(building, flat, building.ledger.grains[at])
+  }
+
+  claim every at, grain in building.ledger.grains {
+    if is_found_in(building, flat, grain) { result.has(at) }
+  }
+
+  // No grain goes before itself, so none is listed twice.
+  claim every later in 0..result.size {
+    every earlier in 0..later {
+      goes_before(building.ledger.grains, result[earlier], result[later])
+    }
+  }
+
+  // These are the two figures that the tree shows.
+  claim result.size == building.held(flat) + building.loose(flat)
+
   grains = building.ledger.grains
   var found = List<Size>()
   for at, grain in grains {
+    invariant found.strictly_sorted((one, other) => one < other)
+    invariant every earlier in found { earlier < at }
+
     if is_in(grain.place(), flat) { found.push(at) }
   }
 
@@ -26,6 +64,10 @@ fn ranked(building: Building, flat: Flat) -> List<Size> {
   })
 
   found
+}
+
+fn heading(flat: Flat, count: Int) -> Text {
+  screen.heading("Grains in flat {flat.letter}", count.with_noun("grain"))
 }
 
 fn row(number: Int, grain: Grain) -> Text {
@@ -44,16 +86,24 @@ const grains_a_page = screen.height - 2
 
 // Pages are numbered from 1.
 pub fn page(building: Building, flat: Flat, page_number: Int) -> Lines {
+  claim result.size <= 23
+
+  // The heading's count agrees with the tree.
+  spec count = building.held(flat) + building.loose(flat)
+  claim if count > 0 and (page_number == 1 or result.size > 1) {
+    result.first() == heading(flat, count)
+  }
+
   listed = ranked(building, flat)
   if listed.is_empty() { return ["There are no grains in {flat.letter}."] }
 
   last_page = max(1, (listed.size - 1).ceil_div(grains_a_page))
   if not (1 <= page_number <= last_page) { return ["That flat's list has no such page."] }
 
-  heading = screen.heading("Grains in flat {flat.letter}", listed.size.with_noun("grain"))
+  top: Lines = [heading(flat, listed.size)]
   rest = listed[(page_number - 1) * grains_a_page..]
   rows = rest.map(at => row(at + 1, building.ledger.grains[at]))
-  if page_number == last_page { return [heading] + rows }
+  if page_number == last_page { return top + rows }
 
-  [heading] + rows[..grains_a_page] + ["Type grain {flat.letter} {page_number + 1} for more."]
+  top + rows[..grains_a_page] + ["Type grain {flat.letter} {page_number + 1} for more."]
 }

@@ -61,12 +61,16 @@ spec fn shows_record(reply: Lines, game: Game, at: Int, page: Int) -> Bool {
   }
 }
 
-// The player is shown the grain that was asked for, or with no number, the most distinguished.
+// The player is shown the grain that was asked for, or with no number, the most distinguished, or
+// with a letter, that flat's grains as they are now.
 spec fn shows_grain_asked_for(command: Command, game: Game, reply: Lines) -> Bool {
   match command {
     :grain(number, page) => shows_record(reply, game, number - 1, page)
     :best_grain => if biography.most_distinguished(game.building.ledger.grains) is some(best) {
       shows_record(reply, game, best, 1)
+    }
+    :grains_in(flat, page) => if roster.page(game.building, flat, page) returns lines {
+      reply == lines
     }
     else => true
   }
