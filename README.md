@@ -70,6 +70,17 @@ letters of a rain are enough. This is `if downpour 8`:
 
 Real dust is scattered at random and the frog picks her own perch, so a season may still surprise you.
 
+## Asking which grains are in a flat
+`grain E`, or `g e`, lists the grains in that flat for free, the most distinguished first. In the same
+game as above:
+
+    == GRAINS IN FLAT E ================================================ 3 grains ==
+    No. 37, in the diva: 3 flowerings, 5 tenancies, once a frog.
+    No. 44, in the diva: 1 flowering, 2 tenancies.
+    No. 74, loose: 0 flowerings, 1 tenancy.
+
+More than 22 grains don't fit one screen, so they come in pages, and `grain E 2` is the second.
+
 ## What's proved
 The proofs are about the game's state, and stop where it's put into words. They cover calls that
 return, so they don't rule out a crash.
@@ -117,6 +128,15 @@ Surveys
 - A rain's chance is 0% exactly when its time of year never brings it, or it's more than a step from
   the forecast. The other percentages, and that the page prints the right ones, are only tested.
 
+A flat's list of grains
+- Asking for it changes nothing, not even what `undo` would do. Once its words are parsed, it's
+  answered from that flat as it is now, even with no orders left or after the decade.
+- The grains that are picked for it are just those loose in the flat or in the tenant who lives there,
+  each once, in order of distinction. Putting them into lines and pages is only tested.
+- The count that its heading is given is the flat's held and loose grains together, which are the
+  figures that the tree is drawn from.
+- Each page has at most 23 lines.
+
 Reports
 - Grains are ranked for distinction as NOTES.md says, ties included. Counting each one's flowerings,
   frogs and tenancies is only tested.
@@ -141,6 +161,8 @@ src/chronicle.tests), which shares none of the game's rules. It does use the gam
 - Every figure and note in a survey, and the dust and perch that it supposes. Its flats and its grains
   to the ground are also compared with the next report, in real seasons that came as it supposed. Its
   chances are compared with a table worked by hand, and with the weather of 10,000 decades.
+- Every line of every flat's list, after each order and season, and that its heading's count is the one
+  printed in the tree. That its pages give each grain once is also tested for 0 to 130 grains.
 - That a letter's topic is true of its writer, and that the most urgent come first.
 - That a summary which is too long for the screen leaves out only whole years.
 - That every reply fits 80 columns by 24 rows, beyond the heights above.
@@ -153,6 +175,7 @@ src/chronicle.tests), which shares none of the game's rules. It does use the gam
 
 ## What's checked as it runs
 The game stops with a panic, and doesn't print something false, if it's asked to move more grains than
-a place has, finds no grain to honor after ten years, meets a posting that's taller than a page, or
-is asked for the chances after a forecast that can't be made. No test has reached any of these.
+a place has, finds no grain to honor after ten years, meets a posting that's taller than a page, is
+about to list a grain that's in no flat, or is asked for the chances after a forecast that can't be
+made. No test has reached any of these.
 A posting still fits if all 120 orders of a decade move its tenant.
