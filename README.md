@@ -82,22 +82,24 @@ game as above:
 More than 22 grains don't fit one screen, so they come in pages, and `grain E 2` is the second.
 
 ## What's proved
-The proofs are about the game's state, and stop where it's put into words. They cover calls that
-return, so they don't rule out a crash.
+The proofs are about the game's state. Reading what you type is only tested, and so is putting the
+state into words, as in the picture of the tree or a service record. The proofs don't rule out a crash.
 
 The books
 - They balance. They have exactly as many grains as the seed's weather has landed so far, and the
   loose, tenant, frog and ground figures add up to that.
-- A grain's record starts in the Sahara, each entry starts where the last one ended, and no entry is
-  ever changed, short of `undo` or `retry`. A grain's position is read from its record, and is never
+- A grain's entries in the books start in the Sahara, each starts where the last one ended, and none is
+  ever changed, short of `undo` or `retry`. A grain is wherever its last entry left it, which is never
   in a tenant who doesn't live there.
 - A grain never climbs or skips a floor unless the frog or a moved tenant carries it, and it never
   leaves the ground. A tenant carries grains only on a move order, and only between the two flats
   that it names. The frog sets grains down only in the crown, where that season's weather says.
 
 Orders
-- An order is accepted exactly when it makes sense, you have one left and the decade isn't over. One
-  that's refused changes nothing, and nor does a line that isn't understood or a command that only reads.
+- An order is refused if you have none left, if the decade is over, or if it would house a species where
+  it already lives, move or prune nobody, or move a tenant to its own flat. Any other is accepted.
+- A refused order changes nothing, not even what `undo` would do. Nor does a line that isn't understood,
+  or a command that only reads, such as `if` or `grain J`.
 - An accepted order changes only the tenants that it names. A move keeps their growth and hunger, and
   pruning resets only growth. The books get an entry, of the right kind and date, for each grain that
   it evicts, prunes, spills or carries, and no others.
@@ -111,37 +113,36 @@ Seasons
 - Each season's dust lands in the crown, on the flats that its weather gives.
 - No entry contradicts its season's rain. Nothing washes down in a drought, only bromeliads feed in a
   drought and only moss in a storm, only a storm flushes or tears off, and leaks and the frog's meals
-  need showers or a downpour. That these do happen, and to how many grains, is only tested, except
-  that the frog never has more than two, and never ends such a season with none while a tank has any.
+  need showers or a downpour. That these do happen, and to how many grains, is only tested.
+- The frog never holds more than two grains. After showers or a downpour she has at least one, unless
+  every tank is empty.
 - Each flowering that's counted was paid for in full, and no grain is spent on one that isn't counted.
 
 Surveys
-- A survey changes nothing, not even what `undo` would do. Once its words are parsed, it's refused
-  exactly when the decade is over.
+- A well-formed survey is refused exactly when the decade is over.
 - Its page is worked out from your question, the tenants, the books so far and the forecast, and from
   nothing else. So neither the seed nor the weather to come can show in it. The forecast includes the
   year's windward side, even when it reads "Little or no dust".
-- If the rain and the frog come as it supposed, and the grains land where and in the order that it
-  dealt them, the season leaves exactly the tenants, books and news of the survey's trial season.
-  That the page runs the trial that you asked for, and tells it rightly, is only tested. So is dust
-  that lands in another order.
+- A survey tries the season on a copy of the tree. If the rain and the frog come as it supposed, and the
+  grains land where and in the order that it dealt them, the real season leaves the same tenants, books
+  and news as that trial. That it tries the rain and dust that you asked for, and reports the trial
+  rightly, is only tested. So is dust that lands in another order.
 - A rain's chance is 0% exactly when its time of year never brings it, or it's more than a step from
   the forecast. The other percentages, and that the page prints the right ones, are only tested.
 
 A flat's list of grains
-- Asking for it changes nothing, not even what `undo` would do. Once its words are parsed, it's
-  answered from that flat as it is now, even with no orders left or after the decade.
+- `grain J` is answered from flat J as it is now, even with no orders left or after the decade.
 - The grains that are picked for it are just those loose in the flat or in the tenant who lives there,
   each once, in order of distinction. Putting them into lines and pages is only tested.
-- The count that its heading is given is the flat's held and loose grains together, which are the
-  figures that the tree is drawn from.
+- Its heading counts all of the flat's grains, held and loose. That the picture of the tree shows the
+  same number is only tested.
 - Each page has at most 23 lines.
 
 Reports
-- Grains are ranked for distinction as NOTES.md says, ties included. Counting each one's flowerings,
-  frogs and tenancies is only tested.
-- Once its words are parsed, `grain N` is answered from grain N's record, and a bare `grain` from the
-  most distinguished grain's, if that page exists. How a record is told is only tested.
+- Grains are ranked for distinction by flowerings, then spells as a frog, then tenancies, and then by
+  which arrived first. Counting those honors is only tested.
+- `grain N` is answered from grain N's record, and a bare `grain` from the most distinguished grain's,
+  if that page exists.
 - A record's postings are divided into pages in order, each once and whole. That the page you ask for
   is the one printed is only tested.
 - Unless a letter is a farewell, the species that signs it lives in the flat that it's from.
@@ -175,7 +176,7 @@ src/chronicle.tests), which shares none of the game's rules. It does use the gam
 
 ## What's checked as it runs
 The game stops with a panic, and doesn't print something false, if it's asked to move more grains than
-a place has, finds no grain to honor after ten years, meets a posting that's taller than a page, is
-about to list a grain that's in no flat, or is asked for the chances after a forecast that can't be
-made. No test has reached any of these.
+a place has, finds no grain to honor after ten years, has fewer than three lines left for that grain's
+summary, meets a posting that's taller than a page, is about to list a grain that's in no flat, or is
+asked for the chances after a forecast that can't be made. No test has reached any of these.
 A posting still fits if all 120 orders of a decade move its tenant.
