@@ -315,3 +315,53 @@ test "an impossible forecast stands, and the rules know better" {
   expect rules.contains("The Great Rains never bring a drought")
   expect rules.contains("drought Nothing washes down. Only bromeliads can feed.")
 }
+
+fn replies_to(lines: [Str]) -> List<Lines> {
+  var session = Session(7)
+  lines.map(line => session.answer(line))
+}
+
+test "a full name houses a species just as its short name does" {
+  replies = replies_to([
+    "house tank bromeliad B",
+    "H Diva  Orchid f",
+    "house cushion moss C",
+    "house jewel orchid J",
+    "undo",
+    "house jewel orchid J",
+  ])
+
+  expect replies[0][0].starts_with("A tank bromeliad moves into B.")
+  expect replies[..3] == replies_to(["house tank B", "house diva F", "house moss C"])
+  expect replies[3] == ["You've given this season's orders. Type next, or undo."]
+  expect replies[5][0].starts_with("A jewel orchid moves into J.")
+}
+
+test "cushion means moss" {
+  replies = replies_to(["house wisp bromeliad D", "house cushion G"])
+
+  expect replies[1][0].starts_with("A cushion moss moves into G.")
+  expect replies[0][0].starts_with("A wisp bromeliad moves into D.")
+  expect replies[1].any(line => line.starts_with("1 order left"))
+}
+
+test "a full name is refused as its short name is, and what's only like a name isn't one" {
+  who_and_where = "Say who and where, as in: house wisp B"
+  no_such_species = "No such species has applied. Try moss, wisp, tank, diva or jewel."
+  (line, message) = each(
+    ("house tank bromeliad H", "There's already a tank bromeliad in H."),
+    ("house tank bromeliad Z", "There's no such flat. They run from A to K."),
+    ("house diva orchid", who_and_where),
+    ("house cushion moss", who_and_where),
+    ("house orchid F", no_such_species),
+    ("house bromeliad B", no_such_species),
+    ("house c B", no_such_species),
+    ("house diva bromeliad F", who_and_where),
+    ("house tank brom B", who_and_where),
+    ("house moss B C", who_and_where),
+  )
+  var session = Session(7)
+
+  expect session.answer(line) == [message]
+  expect session.game == Game(7)
+}
