@@ -3,6 +3,7 @@ import ./building { Building }
 import ./chronicle { unwrapped }
 import ./commands { Mistake }
 import ./session { Session }
+import ./tree { Flat }
 import ./weather { Quarter, Rain }
 
 test "the rain that the rules say never comes is just the rain that never does" {
@@ -109,4 +110,31 @@ test "the page of species truly says who feeds in a drought or a storm" {
 
   expect said.contains("feeds in a drought") == really_feeds(species, :drought)
   expect said.contains("feeds in storms") == really_feeds(species, :storm)
+}
+
+// The names that the page gives a species: the first column of its row in each of the two lists.
+fn listed_names(species: Species) -> List<Text> {
+  rows = applicants()[2..].filter(row => not row.is_blank())
+  expect rows.size == 2 * Species.all.size
+  rows.chunks(Species.all.size).map(list => copy list[Int(species)].cut_text("  ").0)
+}
+
+test "every name on the page of species houses that species, in any flat" {
+  (species, flat) = (each(Species.all), each(Flat.all))
+  for name in listed_names(species) {
+    for line in ["house {name} {flat.letter}", "h {name} {flat.name}"] {
+      for typed in [line, line.upper_ascii(), line.replace(" ", " \t ")] {
+        expect commands.parse(typed) == :order(:house(species, flat))
+      }
+    }
+  }
+}
+
+test "a species' names all get the same answer, whatever follows them" {
+  species = each(Species.all)
+  rest = each("", "A", "B", "E", "H", "Z", "7", "wisp") + each("", " C", " please", " C D")
+  for name in listed_names(species) {
+    var listed = Session(7), short = Session(7)
+    expect listed.answer("house {name} {rest}") == short.answer("house {species.name} {rest}")
+  }
 }
