@@ -26,11 +26,15 @@
 12. A flat's list of grains is true. Each grain that it names is where it says, with the honors that its
     record gives, and the heading's count agrees with the tree.
 13. Asking for a flat's list changes nothing: no grain, record, order, undo or later season.
+14. Every name that `species` gives a species, full or short, is taken by `house` and means that species.
 
 ## Other rules that a player would notice
 The game's own `help`, `rules` and `species` pages (src/handbook.stet) give the rest.
 - The tree starts with moss in A, a diva in E and a tank in H. New tenants are free, and bring no grains.
 - There are three orders a season, and four seasons a year. Orders that aren't used don't carry over.
+- `house` takes any start of a short name, a full name with both words whole, or the whole word `cushion`
+  for moss, and answers them all alike. Nothing else is a name, not even `orchid` or `bromeliad`. A full
+  name's second word is never taken for the flat, so `house diva orchid` is told to say who and where.
 - Housing a species where it already lives is refused.
 - A tenant that's evicted or starved out leaves its grains loose in its flat.
 - The half that a moved tenant spills is rounded up. A leak's third is rounded down.

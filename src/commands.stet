@@ -36,10 +36,10 @@ const most_supposed_grains = 50
 
 pub fn parse(line: Str) -> Command {
   lowered = line.lower_ascii()
-  match lowered.words().list()[..] {
+  words = lowered.words().list()
+  match words[..] {
     ["help" | "h" | "?"] => :help
-    ["house" | "h", who, flat] => :order(:house(parse_species(who), parse_flat(flat)))
-    ["house" | "h", ..] => fail Mistake.house_usage
+    ["house" | "h", ..] => :order(parse_housing(words[1..]))
     ["move" | "m", from, to] => :order(:move(parse_flat(from), parse_flat(to)))
     ["move" | "m", ..] => fail Mistake.move_usage
     ["prune" | "p", flat] => :order(:prune(parse_flat(flat)))
@@ -87,14 +87,28 @@ fn parse_dust(word: Str) -> Size {
   grains
 }
 
-// The start of a name is enough.
+// A full name is looked for first, so that its second word is never taken for the flat.
+fn parse_housing(words: [Str]) -> Order {
+  first_two = words.first_items(2).join(" ")
+  if Species.all.first_where(it => it.title == first_two) is some(species) {
+    [_, _, flat] = words else fail Mistake.house_usage
+    return :house(species, parse_flat(flat))
+  }
+
+  [who, flat] = words else fail Mistake.house_usage
+  :house(parse_species(who), parse_flat(flat))
+}
+
+// The start of a short name is enough. Moss also goes by the whole first word of its full name.
 fn parse_species(word: Str) -> Species {
+  if word == "cushion" { return :moss }
   Species.all.first_where(it => it.name.starts_with(word)) else fail Mistake.unknown_species
 }
 
 test parse {
   "house diva E" => :order(:house(:diva, :e))
   "  H  j k "    => :order(:house(:jewel, :k))
+  "h CUSHION b"  => :order(:house(:moss, :b))
   "move K a"     => :order(:move(:k, :a))
   "p c"          => :order(:prune(:c))
   "grain 12 2"   => :grain(12, 2)
@@ -110,6 +124,10 @@ test parse {
 }
 
 expect parse("house frog A") fails :unknown_species
+expect parse(each("house cushio B", "house cushions B", "house orchid Z")) fails :unknown_species
+expect parse(each("house cushion", "house cush moss B", "house t bromeliad B")) fails :house_usage
+expect parse(each("h moss moss B", "h moss cushion B", "h diva orchid orchid B")) fails :house_usage
+expect parse(each("h cushion Z", "h diva bromeliad", "h diva orchid orchid")) fails :unknown_flat
 expect parse("prune L") fails :unknown_flat
 expect parse("move A") fails :move_usage
 expect parse("next week") fails :unknown_command
