@@ -3,6 +3,8 @@ import server/scenarios { run_command }
 
 fn with_tool(scene: fn()) { scenarios.run(main, autostart: false, scene) }
 
+fn goodbye(seed: u64) -> Text { "You hand in the keys. This decade's seed was {seed}.\n" }
+
 test "quitting names the seed, and nothing after it is read" with scenarios {
   with_tool(() => {
     played = run_command("7", input: "next\r\nquit\nnext\n")
@@ -24,7 +26,31 @@ test "a seed that was chosen for the player can be played again" with scenarios 
 test "the game ends with its input, even if that isn't text" with scenarios {
   with_tool(() => {
     played = run_command("7", input: [0xff, 0x1b, 0])
-    expect played.exit_code == 0 and played.stdout.ends_with("Type help for a list.\n")
+    expect played.exit_code == 0 and played.stdout.ends_with("Type help for a list.\n{goodbye(7)}")
+  })
+}
+
+test "the end of the input names the seed, after whatever was printed last" with scenarios {
+  (input, last_page) = each(
+    ("", "NOTICE TO ALL EPIPHYTES"),
+    ("next", "YEAR 1 OF 10, LATE RAINS"),
+    ("next\n".repeat(40), "TEN YEARS' ACCOUNTS"),
+    ("quit\nnext\n", "NOTICE TO ALL EPIPHYTES"),
+  )
+  with_tool(() => {
+    played = run_command("7", input: input)
+    heading = played.stdout.lines().last_where(it => it.starts_with("== ")) else panic("it has one")
+    expect played.exit_code == 0 and played.stderr == "" and heading.contains(last_page)
+    expect played.stdout.count(goodbye(7)) == 1 and played.stdout.ends_with("\n{goodbye(7)}")
+  })
+}
+
+test "the end of the input names the seed that was chosen for the player" with scenarios {
+  with_tool(() => {
+    played = run_command("", input: "next\n")
+    aside = played.stdout.cut_text("= seed ").1 else panic("the notice has the seed")
+    seed = aside.cut(' ').0.to_u64() else panic("a seed is a number")
+    expect played.stdout.ends_with("\n{goodbye(seed)}")
   })
 }
 
