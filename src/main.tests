@@ -1,5 +1,5 @@
 // These tests run the real main on a simulated machine.
-import server/scenarios { run_command }
+import server/scenarios { becomes_true, run_command, start_command }
 
 fn with_tool(scene: fn()) { scenarios.run(main, autostart: false, scene) }
 
@@ -51,6 +51,49 @@ test "the end of the input names the seed that was chosen for the player" with s
     aside = played.stdout.cut_text("= seed ").1 else panic("the notice has the seed")
     seed = aside.cut(' ').0.to_u64() else panic("a seed is a number")
     expect played.stdout.ends_with("\n{goodbye(seed)}")
+  })
+}
+
+table Typing | text: Text {
+  order      | "house wisp B\n"
+  undo       | "undo\n"
+  season     | "next\r\n"
+  decade     | "next\n".repeat(40)
+  reading    | "grain\n"
+  blank      | "\n"
+  mistake    | "quit now\n"
+  retry      | "retry\n"
+  quit       | "quit\n"
+}
+
+test "however and whenever a player leaves, the seed comes last, and once" (
+  seed: u64,
+  typings: List<Typing>,
+  ends_mid_line: Bool,
+) with scenarios {
+  typed = typings.map(it => it.text).join("")
+  input = if ends_mid_line { typed + "look" } else { typed }
+  with_tool(() => {
+    ended = run_command("{seed}", input: input)
+    expect ended.exit_code == 0 and ended.stderr == ""
+    expect ended.stdout.count("You hand in the keys.") == 1
+    expect ended.stdout.ends_with("\n{goodbye(seed)}")
+
+    quit = if ends_mid_line { "\nquit" } else { "quit\n" }
+    expect run_command("{seed}", input: input + quit) == ended
+  })
+}
+
+test "a game that's waiting for a line names the seed at Ctrl-D, but not at Ctrl-C" with scenarios {
+  is_interrupted = each(false, true)
+  with_tool(() => {
+    waiting = start_command("7")
+    expect becomes_true(1s, () => waiting.stdout().contains("Press Enter"))
+    notice = waiting.stdout()
+    if is_interrupted { waiting.signal(:int) } else { waiting.close_input() }
+
+    expect waiting.wait_for_exit(1s) == if is_interrupted { 130 } else { 0 }
+    expect waiting.stdout() == if is_interrupted { notice } else { notice + goodbye(7) }
   })
 }
 
