@@ -27,6 +27,7 @@
     record gives, and the heading's count agrees with the tree.
 13. Asking for a flat's list changes nothing: no grain, record, order, undo or later season.
 14. Every name that `species` gives a species, full or short, is taken by `house` and means that species.
+15. Whether I leave by `quit` or by ending the input, the last line gives me the decade's seed.
 
 ## Other rules that a player would notice
 The game's own `help`, `rules` and `species` pages (src/handbook.stet) give the rest.
@@ -86,4 +87,5 @@ The game's own `help`, `rules` and `species` pages (src/handbook.stet) give the 
 - A posting names every flat that its tenant carried the grain to.
 - A season's report prints at most three letters, the most urgent first, and no topic or writer twice.
   A tenant writes from the flat that it's in now. One that's torn off or starved out may say goodbye.
-- The game ends at `quit` or at the end of its input, and exits with 0. A bad seed exits with 2.
+- The game ends at `quit` or at the end of its input. Either way it prints the same line, once, and exits
+  with 0. Ctrl-C, and input or output that fails, end it without that line. A bad seed exits with 2.

@@ -29,6 +29,7 @@ the rest. A first season might go:
     grain 1
 
 Nothing is saved. `retry` starts the same decade again, and so does running it with the same seed.
+Leave by `quit` or Ctrl-D, and the last line gives you that seed.
 
 ## Asking what the rain would do
 `if`, or `i`, surveys the coming season for free, with the tree as your orders have left it. It

@@ -23,8 +23,9 @@ fn main() -> u8 {
   var input = io.stdin()
   show(playing.notice())
   while not playing.has_quit {
-    line = input.read_line() else break
-    show(playing.answer(line.utf8_lossy()))
+    // Ending the input is another way to quit.
+    line = input.read_line()?.utf8_lossy() else "quit"
+    show(playing.answer(line))
   }
 
   0

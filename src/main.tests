@@ -31,16 +31,16 @@ test "the game ends with its input, even if that isn't text" with scenarios {
 }
 
 test "the end of the input names the seed, after whatever was printed last" with scenarios {
-  (input, last_page) = each(
+  (input, last_heading) = each(
     ("", "NOTICE TO ALL EPIPHYTES"),
     ("next", "YEAR 1 OF 10, LATE RAINS"),
-    ("next\n".repeat(40), "TEN YEARS' ACCOUNTS"),
+    ("next\n".repeat(40), "YOUR MOST DISTINGUISHED GRAIN"),  // the final report's second heading
     ("quit\nnext\n", "NOTICE TO ALL EPIPHYTES"),
   )
   with_tool(() => {
     played = run_command("7", input: input)
     heading = played.stdout.lines().last_where(it => it.starts_with("== ")) else panic("it has one")
-    expect played.exit_code == 0 and played.stderr == "" and heading.contains(last_page)
+    expect played.exit_code == 0 and played.stderr == "" and heading.contains(last_heading)
     expect played.stdout.count(goodbye(7)) == 1 and played.stdout.ends_with("\n{goodbye(7)}")
   })
 }
