@@ -365,3 +365,10 @@ test "a full name is refused as its short name is, and what's only like a name i
   expect session.answer(line) == [message]
   expect session.game == Game(7)
 }
+
+test "a mistyped grain or flat is told that either will do" {
+  var session = Session(7)
+  expect session.answer(each("grain AB", "grain J x", "grain J 1 1", "grain 1 2 3"))
+    == ["Say which grain or flat, and perhaps which page, as in: grain 12 2 or grain J"]
+  expect session.answer("grain L") == ["There's no such flat. They run from A to K."]
+}
