@@ -1,7 +1,7 @@
 // These tests read the pages as a player would, and compare what they say with what the game does.
 import ./building { Building }
 import ./chronicle { unwrapped }
-import ./commands { Mistake }
+import ./commands { Command, Mistake }
 import ./session { Session }
 import ./tree { Flat }
 import ./weather { Quarter, Rain }
@@ -58,6 +58,29 @@ test "a new game understands each listed command, typed as it's shown" {
     reply = playing.answer(line)[0]
     expect Mistake.all.all(mistake => reply != mistake.message)
     expect reply.starts_with("The diva in E is cut back") == (line == "prune E")
+  }
+}
+
+// Whether two commands ask for the same kind of thing.
+fn is_same_form(one: Command, other: Command) -> Bool {
+  match one {
+    :order(:house(_, _)) => other is :order(:house(_, _))
+    :order(:move(_, _)) => other is :order(:move(_, _))
+    :order(:prune(_)) => other is :order(:prune(_))
+    :survey(_, _) => other is :survey(_, _)
+    :grain(_, _) => other is :grain(_, _)
+    :grains_in(_, _) => other is :grains_in(_, _)
+    else => other == one
+  }
+}
+
+test "a listed command that's mistyped after its first word is shown an example of its own form" {
+  for line in listed_commands().filter(it => it.has(' ')) {
+    var playing = Session(7)
+    advice = playing.answer("{line} x")[0]
+    examples = advice.cut_text("as in: ").1 else panic("there's an example")
+    expect examples.split_text(" or ")
+      .any(it => is_same_form(commands.parse(it), commands.parse(line)))
   }
 }
 

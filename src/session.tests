@@ -34,6 +34,10 @@ test "a mistake is explained, and costs nothing" {
   expect session.look() == Session(7).look()
 }
 
+test "every mistake's message fits the screen" {
+  expect screen.fits([each(commands.Mistake.all).message])
+}
+
 test "any line at all is answered in one screen" (seed: u64, lines: List<Text>) {
   var session = Session(seed)
   for line in lines { expect screen.fits(session.answer(line)) }
