@@ -28,7 +28,7 @@ pub table Mistake | message: Str {
   house_usage     | "Say who and where, as in: house wisp B"
   move_usage      | "Say from where to where, as in: move A C"
   prune_usage     | "Say which flat, as in: prune E"
-  grain_usage     | "Say which grain, and perhaps which page, as in: grain 12 2"
+  grain_usage     | "Say which grain or flat, and perhaps which page, as in: grain 12 2 or grain J"
   survey_usage    | "Say which rain, or 0 to 50 grains, or both in that order, as in: if storm 30"
 }
 
