@@ -1,9 +1,7 @@
 # Notes
 
 ## Open questions about the spec
-- What should `grain J` do when J has more than 22 grains? The ticket gives each grain a line, but a
-  report has to fit one screen (rule 6). It's taken that such a list comes in pages, as a long record
-  does. It isn't rare: with seed 5 and 13 `next`s, E has 23 grains.
+None.
 
 ## Rules that must always hold
 1. The books balance. Every grain that has landed is in exactly one place: loose on a branch, in a
@@ -87,5 +85,6 @@ The game's own `help`, `rules` and `species` pages (src/handbook.stet) give the 
 - A posting names every flat that its tenant carried the grain to.
 - A season's report prints at most three letters, the most urgent first, and no topic or writer twice.
   A tenant writes from the flat that it's in now. One that's torn off or starved out may say goodbye.
+- `retry` and `quit` don't ask first, since they have to be typed in full. `undo` doesn't take back a `retry`.
 - The game ends at `quit` or at the end of its input. Either way it prints the same line, once, and exits
   with 0. Ctrl-C, and input or output that fails, end it without that line. A bad seed exits with 2.

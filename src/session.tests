@@ -82,6 +82,11 @@ test "a retry starts the same decade again, whether or not it had ended" {
   expect session.game == Game(7)
 }
 
+test "undo doesn't take back a retry" {
+  expect replies_to(["house wisp C", "retry", "undo"])[2]
+    == ["There's no order to withdraw this season."]
+}
+
 test "once the decade is over, only its records can be read" {
   var session = Session(7)
   for _ in 0..40 { _ = session.answer("next") }
