@@ -24,9 +24,11 @@ the rest. A first season might go:
     look
     house moss C
     house moss D
-    house diva F
+    house diva orchid F
     next
     grain 1
+
+A species can be given by its full name or its short one.
 
 Nothing is saved. `retry` starts the same decade again, and so does running it with the same seed.
 Leave by `quit` or Ctrl-D, and the last line gives you that seed.
@@ -169,6 +171,8 @@ src/chronicle.tests), which shares none of the game's rules. It does use the gam
 - That a summary which is too long for the screen leaves out only whole years.
 - That every reply fits 80 columns by 24 rows, beyond the heights above.
 - Reading commands, `retry`, the wording of receipts, and the verdict.
+- That `house` takes every name on the page of species, full or short, and answers them alike.
+- That the last line gives the seed, once, whether you leave by `quit` or by ending the input.
 - That every command which `help` shows is understood, that `rules` and `species` truly say who feeds
   in which rain, and that `rules` names just the rain that never comes. These tests read the pages'
   own words. The rest of their prose isn't checked against the game.
