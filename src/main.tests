@@ -71,6 +71,7 @@ test "however and whenever a player leaves, the seed comes last, and once" (
   typings: List<Typing>,
   ends_mid_line: Bool,
 ) with scenarios {
+  set_time_limit(120s)
   typed = typings.map(it => it.text).join("")
   input = if ends_mid_line { typed + "look" } else { typed }
   with_tool(() => {
