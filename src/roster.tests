@@ -3,16 +3,8 @@ import ./chronicle
 import ./plays { play_both }
 import ./report
 import ./session { Session }
+import ./typing { mixed_tenants, played, type_lines }
 import ./weather
-
-fn played(seed: u64, lines: [Str], seasons: Size) -> Session {
-  var playing = Session(seed)
-  for line in lines { _ = playing.answer(line) }
-  for _ in 0..seasons { _ = playing.answer("next") }
-  playing
-}
-
-const mixed_tenants: [Str; 3] = ["house tank A", "house wisp B", "house jewel F"]
 
 test "a flat has no grains before any dust has landed, and asking costs no order" {
   var playing = Session(7)
@@ -24,7 +16,7 @@ test "a flat has no grains before any dust has landed, and asking costs no order
 }
 
 test "a flat's grains are listed under a heading that counts them" {
-  var playing = played(2, mixed_tenants, 10)
+  var playing = played(2, mixed_tenants, seasons: 10)
 
   expect playing.answer("grain E") == [
     "== GRAINS IN FLAT E ================================================ 3 grains ==",
@@ -35,7 +27,7 @@ test "a flat's grains are listed under a heading that counts them" {
 }
 
 test "of grains with the same honors, the earlier arrival is listed first" {
-  var playing = played(2, mixed_tenants, 10)
+  var playing = played(2, mixed_tenants, seasons: 10)
 
   expect playing.answer("g j") == [
     "== GRAINS IN FLAT J ================================================ 6 grains ==",
@@ -49,7 +41,7 @@ test "of grains with the same honors, the earlier arrival is listed first" {
 }
 
 test "what the frog holds is in no flat until she sets it down" {
-  var playing = played(2, mixed_tenants, 10)
+  var playing = played(2, mixed_tenants, seasons: 10)
   for number in [14, 19] {
     expect playing.answer("grain {number}").any(line => line.ends_with("Currently a frog."))
   }
@@ -77,7 +69,7 @@ fn novices(numbers: [Int], whereabouts: Str) -> Lines {
 }
 
 test "a list follows this season's orders and their undoing, even with no orders left" {
-  var playing = played(7, [], 1)
+  var playing = played(7, seasons: 1)
   at_first = playing.answer("grain A")
   expect at_first[1..] == novices([2, 8, 13, 14], "in the moss")
 
@@ -89,13 +81,13 @@ test "a list follows this season's orders and their undoing, even with no orders
   expect playing.answer("prune E").any(line => line.starts_with("No orders left"))
   expect playing.answer("grain C")[1..] == novices([13, 14], "loose")
 
-  for _ in 0..3 { _ = playing.answer("undo") }
+  _ = type_lines(edit playing, ["undo", "undo", "undo"])
   expect playing.answer("grain A") == at_first
   expect playing.answer("grain C") == ["There are no grains in C."]
 }
 
 test "flats can be listed once the decade is over" {
-  var playing = played(7, [], 40)
+  var playing = played(7, seasons: 40)
 
   expect playing.answer("grain B") == [
     "== GRAINS IN FLAT B ================================================= 1 grain ==",
@@ -106,7 +98,7 @@ test "flats can be listed once the decade is over" {
 }
 
 test "a list of 22 grains just fills the screen" {
-  var playing = played(433, [], 5)
+  var playing = played(433, seasons: 5)
   reply = playing.answer("grain E")
 
   expect reply[0].ends_with("= 22 grains ==") and screen.fits(reply)
@@ -114,7 +106,7 @@ test "a list of 22 grains just fills the screen" {
 }
 
 test "a list of 23 grains goes on to a second page" {
-  var playing = played(5, [], 13)
+  var playing = played(5, seasons: 13)
   first = playing.answer("grain E")
   second = playing.answer("grain E 2")
 

@@ -4,6 +4,7 @@ import ./model { Model }
 import ./plays { play_both, random_plan }
 import ./species { Species }
 import ./tree { Flat }
+import ./typing { played, type_lines }
 import ./weather
 
 test "an order is acknowledged, and the tree is drawn again" {
@@ -48,7 +49,7 @@ test "any grain that has landed can be looked up" {
   expect session.answer("grain") == ["No dust has landed yet."]
   expect session.answer("grain 1") == ["No dust has landed yet."]
 
-  for _ in 0..3 { _ = session.answer("next") }
+  _ = type_lines(edit session, ["next", "next", "next"])
   expect session.answer("grain 26")[0].contains("SERVICE RECORD OF GRAIN 26 ")
   for number in ["0", "27", "-9223372036854775808"] {
     expect session.answer("grain {number}") == ["The grains are numbered from 1 to 26."]
@@ -60,10 +61,9 @@ test "any grain that has landed can be looked up" {
 }
 
 test "this season's orders can be withdrawn, but not last season's" {
-  var session = Session(7)
-  for line in ["house wisp C", "next"] { _ = session.answer(line) }
+  var session = played(7, ["house wisp C", "next"])
   at_the_start = copy session.game
-  for line in ["prune A", "prune K", "move A D", "house tank C"] { _ = session.answer(line) }
+  _ = type_lines(edit session, ["prune A", "prune K", "move A D", "house tank C"])
   for _ in 0..3 {
     expect session.answer("undo")[0].starts_with("The order is withdrawn.")
   }
@@ -74,22 +74,19 @@ test "this season's orders can be withdrawn, but not last season's" {
 
 test "a retry starts the same decade again, whether or not it had ended" {
   var session = Session(7)
-  for _ in 0..each(3, 40) {
-    for line in ["house wisp C", "next"] { _ = session.answer(line) }
-  }
+  for _ in 0..each(3, 40) { _ = type_lines(edit session, ["house wisp C", "next"]) }
 
   expect session.answer("retry") == Session(7).look()
   expect session.game == Game(7)
 }
 
 test "undo doesn't take back a retry" {
-  expect replies_to(["house wisp C", "retry", "undo"])[2]
-    == ["There's no order to withdraw this season."]
+  var session = played(7, ["house wisp C", "retry"])
+  expect session.answer("undo") == ["There's no order to withdraw this season."]
 }
 
 test "once the decade is over, only its records can be read" {
-  var session = Session(7)
-  for _ in 0..40 { _ = session.answer("next") }
+  var session = played(7, seasons: 40)
 
   expect session.answer(each("next", "house wisp C"))
     == ["Your ten years are up. Type retry to have them again."]
@@ -207,20 +204,14 @@ test "each page of the handbook comes up under its own word" {
 }
 
 test "a record names the flat that a tenant was moved to and back from" {
-  var session = Session(7)
-  for line in ["next", "move A B", "move B A"] { _ = session.answer(line) }
+  var session = played(7, ["next", "move A B", "move B A"])
 
   expect session.answer("grain 14").last()
     == "Year 1, Great Rains   Cushion moss in A, later in B, then A. Still in post."
 }
 
-fn Session.pass_seasons(edit self, count: Size) {
-  for _ in 0..count { _ = @answer("next") }
-}
-
 test "a flowering is dated by when it came, and not by when its tenancy began" {
-  var session = Session(7)
-  session.pass_seasons(40)
+  var session = played(7, seasons: 40)
 
   expect session.answer("grain")[5..7] == [
     "Year 1, Great Rains   Cushion moss in A. Leaked (Year 1, Late Rains).",
@@ -229,9 +220,7 @@ test "a flowering is dated by when it came, and not by when its tenancy began" {
 }
 
 test "a tenancy has a second date only if it ended in a later season" {
-  var session = Session(7)
-  _ = session.answer("house wisp A")
-  session.pass_seasons(8)
+  var session = played(7, ["house wisp A"], seasons: 8)
 
   expect session.answer("grain 43")[5]
     == "Year 2, Late Rains    Wisp bromeliad in A. FLOWERED (Year 2, First Rains)."
@@ -243,12 +232,11 @@ test "a tenancy has a second date only if it ended in a later season" {
 }
 
 test "an order ends a tenancy in the season that it's given under, and a ride has no date" {
-  var session = Session(7)
-  for line in ["next", "prune A"] { _ = session.answer(line) }
+  var session = played(7, ["next", "prune A"])
   expect session.answer("grain 14")[5]
     == "Year 1, Great Rains   Cushion moss in A. Lost to pruning (Year 1, Late Rains)."
 
-  for line in ["undo", "move A B"] { _ = session.answer(line) }
+  _ = type_lines(edit session, ["undo", "move A B"])
   expect session.answer("grain 14")[5]
     == "Year 1, Great Rains   Cushion moss in A, later in B. Still in post."
 }
@@ -259,13 +247,11 @@ fn years_of_service(final_report: Lines) -> Lines {
 }
 
 test "the summary gives the year of a flowering that came after its posting's year" {
-  var session = Session(7)
-  session.pass_seasons(40)
+  var session = played(7, seasons: 40)
   expect years_of_service(session.look())
     == ["Year 1    Atlantic crossing, moss, diva (flowered in year 2)", "Year 3    the ground"]
 
-  session = Session(5)
-  session.pass_seasons(40)
+  session = played(5, seasons: 40)
   expect years_of_service(session.look()) == [
     "Year 1    Atlantic crossing, moss, diva (flowered), tank, briefly a frog",
     "Year 2    moss, diva (flowered in year 3)",
@@ -276,9 +262,7 @@ test "the summary gives the year of a flowering that came after its posting's ye
 }
 
 test "a posting that would be cut by the end of a page goes whole on the next" {
-  var session = Session(22)
-  for flat in ["B", "C", "D"] { _ = session.answer("house tank {flat}") }
-  session.pass_seasons(39)
+  var session = played(22, ["house tank B", "house tank C", "house tank D"], seasons: 39)
 
   expect session.answer("grain 17").last_items(2)
     == ["Year 5, Late Rains    Diva orchid in E. Leaked.", "Type grain 17 2 for more."]
@@ -290,8 +274,7 @@ test "a posting that would be cut by the end of a page goes whole on the next" {
 }
 
 test "the final report begins with the fortieth season's rain, and look repeats it" {
-  var session = Session(7)
-  session.pass_seasons(39)
+  var session = played(7, seasons: 39)
   reply = session.answer("next")
 
   expect reply[1] == "Last season: drought (not showers). 4 grains landed, 0 reached the ground."
@@ -300,8 +283,7 @@ test "the final report begins with the fortieth season's rain, and look repeats 
 }
 
 test "the final report says what came of the last orders" {
-  var session = Session(4)
-  session.pass_seasons(39)
+  var session = played(4, seasons: 39)
   _ = session.answer("house jewel J")
   reply = session.answer("next")
 
@@ -313,8 +295,7 @@ test "the final report says what came of the last orders" {
 }
 
 test "an impossible forecast stands, and the rules know better" {
-  var session = Session(7)
-  session.pass_seasons(28)
+  var session = played(7, seasons: 28)
   reply = session.answer("look")
 
   expect reply[0].contains("YEAR 8 OF 10, GREAT RAINS")
@@ -325,13 +306,9 @@ test "an impossible forecast stands, and the rules know better" {
   expect rules.contains("drought Nothing washes down. Only bromeliads can feed.")
 }
 
-fn replies_to(lines: [Str]) -> List<Lines> {
-  var session = Session(7)
-  lines.map(line => session.answer(line))
-}
-
 test "a full name houses a species just as its short name does" {
-  replies = replies_to([
+  var in_full = Session(7), in_short = Session(7)
+  replies = type_lines(edit in_full, [
     "house tank bromeliad B",
     "H Diva  Orchid f",
     "house cushion moss C",
@@ -341,13 +318,14 @@ test "a full name houses a species just as its short name does" {
   ])
 
   expect replies[0][0].starts_with("A tank bromeliad moves into B.")
-  expect replies[..3] == replies_to(["house tank B", "house diva F", "house moss C"])
+  expect replies[..3] == type_lines(edit in_short, ["house tank B", "house diva F", "house moss C"])
   expect replies[3] == ["You've given this season's orders. Type next, or undo."]
   expect replies[5][0].starts_with("A jewel orchid moves into J.")
 }
 
 test "cushion means moss" {
-  replies = replies_to(["house wisp bromeliad D", "house cushion G"])
+  var session = Session(7)
+  replies = type_lines(edit session, ["house wisp bromeliad D", "house cushion G"])
 
   expect replies[1][0].starts_with("A cushion moss moves into G.")
   expect replies[0][0].starts_with("A wisp bromeliad moves into D.")

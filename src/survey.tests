@@ -6,14 +6,8 @@ import ./ledger { Event }
 import ./model { Model }
 import ./plays { play_both }
 import ./session { Session }
+import ./typing { mixed_tenants, played, type_lines }
 import ./weather { Weather }
-
-fn played(seed: u64, lines: [Str], seasons: Size = 0) -> Session {
-  var playing = Session(seed)
-  for line in lines { _ = playing.answer(line) }
-  for _ in 0..seasons { _ = playing.answer("next") }
-  playing
-}
 
 // The rows of a survey's tables, each on one line with single spaces.
 fn rows(reply: Lines) -> List<Text> { chronicle.rejoined(reply[4..]).map(row => unwrapped([row])) }
@@ -23,10 +17,8 @@ fn rain_and_flats(reply: Lines) -> List<Text> {
   ([reply[4]] + reply[7..18]).map(row => unwrapped([row]))
 }
 
-const mixed_tenants: [Str; 3] = ["house tank A", "house wisp B", "house jewel F"]
-
 test "a survey of every rain" {
-  var playing = played(2, mixed_tenants, 10)
+  var playing = played(2, mixed_tenants, seasons: 10)
 
   expect playing.answer("if").join("\n") == """
     == SURVEY OF THE COMING SEASON =========================== Year 3, Dry Season ==
@@ -41,7 +33,7 @@ test "a survey of every rain" {
 }
 
 test "a survey of one rain, and then of another with the forecast's dust again" {
-  var playing = played(2, mixed_tenants, 10)
+  var playing = played(2, mixed_tenants, seasons: 10)
 
   expect playing.answer("if downpour 8").join("\n") == """
     == SURVEY OF THE COMING SEASON =========================== Year 3, Dry Season ==
@@ -85,7 +77,7 @@ test "a survey of one rain, and then of another with the forecast's dust again" 
 }
 
 test "a tenant who would be starved out has no meals to show" {
-  var playing = played(4, mixed_tenants, 8)
+  var playing = played(4, mixed_tenants, seasons: 8)
   reply = playing.answer("if do")
 
   expect reply[1] == "Supposing 8 grains: A 1, B 1, C 3, D 3. The frog leaves 1 more on C."
@@ -153,7 +145,7 @@ test "a survey follows this season's orders, even the last, and can't be undone"
   expect reply[1] == "Supposing 24 grains: A 3, B 3, C 9, D 9."
   expect rows(reply) == ["drought 0% 0 0", "showers 0% 0 0", "downpour 26% 0 18", "storm 74% 0 21"]
 
-  for line in ["house moss C", "house moss D", "house diva F"] { _ = playing.answer(line) }
+  _ = type_lines(edit playing, ["house moss C", "house moss D", "house diva F"])
   expect rows(playing.answer("if"))[2..] == ["downpour 26% 0 1", "storm 74% 0 5"]
   expect playing.answer("grain 1") == ["No dust has landed yet."]
 
@@ -162,7 +154,7 @@ test "a survey follows this season's orders, even the last, and can't be undone"
 }
 
 test "a forecast of rain that never comes leaves just one rain that can" {
-  var playing = played(7, [], 28)
+  var playing = played(7, seasons: 28)
   reply = playing.answer("if")
 
   expect reply[1].starts_with("Supposing 14 grains: A 2, B 1, C 6, D 5.")
@@ -198,7 +190,7 @@ test "a number of grains holds for that survey alone" {
 }
 
 test "a survey that's badly formed is refused in one line, and costs nothing" {
-  var playing = played(41, [], each(0, 40))
+  var playing = played(41, seasons: each(0, 40))
   before = playing.answer("look")
   reply =
     playing.answer(each("if d", "if s", "if snow", "if 51", "if -1", "if 8 storm", "if storm 8 8"))
@@ -208,7 +200,7 @@ test "a survey that's badly formed is refused in one line, and costs nothing" {
 }
 
 test "once the decade is over, a survey is refused until it's retried" {
-  var playing = played(7, [], 40)
+  var playing = played(7, seasons: 40)
   expect playing.answer(each("if", "if storm"))
     == ["Your ten years are up. Type retry to have them again."]
 
