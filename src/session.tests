@@ -1,3 +1,4 @@
+// These tests are grouped by subject. A new one goes under the heading that it belongs to.
 import random
 import ./chronicle { Chronicle }
 import ./model { Model }
@@ -6,6 +7,8 @@ import ./species { Species }
 import ./tree { Flat }
 import ./typing { played, type_lines }
 import ./weather
+
+// ---- Orders, undo and retry ----
 
 test "an order is acknowledged, and the tree is drawn again" {
   var session = Session(7)
@@ -22,42 +25,30 @@ test "an order is acknowledged, and the tree is drawn again" {
   expect session.answer("prune E") == ["You've given this season's orders. Type next, or undo."]
 }
 
-test "a mistake is explained, and costs nothing" {
-  (line, message) = each(
-    ("prune B", "Nobody lives in B."),
-    ("house moss A", "There's already a cushion moss in A."),
-    ("house", "Say who and where, as in: house wisp B"),
-    ("write to the Sahara", "The office has no form for that. Type help for a list."),
-  )
+test "a full name houses a species just as its short name does" {
+  var in_full = Session(7), in_short = Session(7)
+  replies = type_lines(edit in_full, [
+    "house tank bromeliad B",
+    "H Diva  Orchid f",
+    "house cushion moss C",
+    "house jewel orchid J",
+    "undo",
+    "house jewel orchid J",
+  ])
+
+  expect replies[0][0].starts_with("A tank bromeliad moves into B.")
+  expect replies[..3] == type_lines(edit in_short, ["house tank B", "house diva F", "house moss C"])
+  expect replies[3] == ["You've given this season's orders. Type next, or undo."]
+  expect replies[5][0].starts_with("A jewel orchid moves into J.")
+}
+
+test "cushion means moss" {
   var session = Session(7)
+  replies = type_lines(edit session, ["house wisp bromeliad D", "house cushion G"])
 
-  expect session.answer(line) == [message]
-  expect session.look() == Session(7).look()
-}
-
-test "every mistake's message fits the screen" {
-  expect screen.fits([each(commands.Mistake.all).message])
-}
-
-test "any line at all is answered in one screen" (seed: u64, lines: List<Text>) {
-  var session = Session(seed)
-  for line in lines { expect screen.fits(session.answer(line)) }
-}
-
-test "any grain that has landed can be looked up" {
-  var session = Session(7)
-  expect session.answer("grain") == ["No dust has landed yet."]
-  expect session.answer("grain 1") == ["No dust has landed yet."]
-
-  _ = type_lines(edit session, ["next", "next", "next"])
-  expect session.answer("grain 26")[0].contains("SERVICE RECORD OF GRAIN 26 ")
-  for number in ["0", "27", "-9223372036854775808"] {
-    expect session.answer("grain {number}") == ["The grains are numbered from 1 to 26."]
-  }
-
-  for page in ["0", "2", "9223372036854775807"] {
-    expect session.answer("grain 1 {page}") == ["That grain's record has no such page."]
-  }
+  expect replies[1][0].starts_with("A cushion moss moves into G.")
+  expect replies[0][0].starts_with("A wisp bromeliad moves into D.")
+  expect replies[1].any(line => line.starts_with("1 order left"))
 }
 
 test "this season's orders can be withdrawn, but not last season's" {
@@ -92,6 +83,92 @@ test "once the decade is over, only its records can be read" {
     == ["Your ten years are up. Type retry to have them again."]
   expect session.answer("look")[0].contains("TEN YEARS' ACCOUNTS, SEED 7")
   expect session.answer("grain")[0].contains("SERVICE RECORD")
+}
+
+// ---- Mistakes ----
+
+test "a mistake is explained, and costs nothing" {
+  (line, message) = each(
+    ("prune B", "Nobody lives in B."),
+    ("house moss A", "There's already a cushion moss in A."),
+    ("house", "Say who and where, as in: house wisp B"),
+    ("write to the Sahara", "The office has no form for that. Type help for a list."),
+  )
+  var session = Session(7)
+
+  expect session.answer(line) == [message]
+  expect session.look() == Session(7).look()
+}
+
+test "every mistake's message fits the screen" {
+  expect screen.fits([each(commands.Mistake.all).message])
+}
+
+test "a full name is refused as its short name is, and what's only like a name isn't one" {
+  who_and_where = "Say who and where, as in: house wisp B"
+  no_such_species = "No such species has applied. Try moss, wisp, tank, diva or jewel."
+  (line, message) = each(
+    ("house tank bromeliad H", "There's already a tank bromeliad in H."),
+    ("house tank bromeliad Z", "There's no such flat. They run from A to K."),
+    ("house diva orchid", who_and_where),
+    ("house cushion moss", who_and_where),
+    ("house orchid F", no_such_species),
+    ("house bromeliad B", no_such_species),
+    ("house c B", no_such_species),
+    ("house diva bromeliad F", who_and_where),
+    ("house tank brom B", who_and_where),
+    ("house moss B C", who_and_where),
+  )
+  var session = Session(7)
+
+  expect session.answer(line) == [message]
+  expect session.game == Game(7)
+}
+
+test "a mistyped grain or flat is told that either will do" {
+  var session = Session(7)
+  expect session.answer(each("grain AB", "grain J x", "grain J 1 1", "grain 1 2 3"))
+    == ["Say which grain or flat, and perhaps which page, as in: grain 12 2 or grain J"]
+  expect session.answer("grain L") == ["There's no such flat. They run from A to K."]
+}
+
+// ---- The handbook ----
+
+test "each page of the handbook comes up under its own word" {
+  (word, title) =
+    each(("help", "NOTICE TO ALL"), ("rules", "HOUSE RULES"), ("species", "APPLICANTS"))
+  var session = Session(7)
+  expect session.answer(word)[0].starts_with("== {title} ")
+}
+
+test "an impossible forecast stands, and the rules know better" {
+  var session = played(7, seasons: 28)
+  reply = session.answer("look")
+
+  expect reply[0].contains("YEAR 8 OF 10, GREAT RAINS")
+  expect reply.has("Forecast: probably drought. About 14 grains, mostly on C and D.")
+
+  rules = chronicle.unwrapped(session.answer("rules"))
+  expect rules.contains("The Great Rains never bring a drought")
+  expect rules.contains("drought Nothing washes down. Only bromeliads can feed.")
+}
+
+// ---- Service records ----
+
+test "any grain that has landed can be looked up" {
+  var session = Session(7)
+  expect session.answer("grain") == ["No dust has landed yet."]
+  expect session.answer("grain 1") == ["No dust has landed yet."]
+
+  _ = type_lines(edit session, ["next", "next", "next"])
+  expect session.answer("grain 26")[0].contains("SERVICE RECORD OF GRAIN 26 ")
+  for number in ["0", "27", "-9223372036854775808"] {
+    expect session.answer("grain {number}") == ["The grains are numbered from 1 to 26."]
+  }
+
+  for page in ["0", "2", "9223372036854775807"] {
+    expect session.answer("grain 1 {page}") == ["That grain's record has no such page."]
+  }
 }
 
 // Types `first`, and then whatever each page says to type for more. Every page has to be this
@@ -129,6 +206,106 @@ test "with no number, grain brings up the most distinguished so far" (seed: u64,
     best = chronicle.best_number(model, skies)
     session.expect_record("grain", best, Chronicle(model.specks[best - 1], skies))
   })
+}
+
+test "a record names the flat that a tenant was moved to and back from" {
+  var session = played(7, ["next", "move A B", "move B A"])
+
+  expect session.answer("grain 14").last()
+    == "Year 1, Great Rains   Cushion moss in A, later in B, then A. Still in post."
+}
+
+test "a flowering is dated by when it came, and not by when its tenancy began" {
+  var session = played(7, seasons: 40)
+
+  expect session.answer("grain")[5..7] == [
+    "Year 1, Great Rains   Cushion moss in A. Leaked (Year 1, Late Rains).",
+    "Year 1, Dry Season    Diva orchid in E. FLOWERED (Year 2, First Rains).",
+  ]
+}
+
+test "a tenancy has a second date only if it ended in a later season" {
+  var session = played(7, ["house wisp A"], seasons: 8)
+
+  expect session.answer("grain 43")[5]
+    == "Year 2, Late Rains    Wisp bromeliad in A. FLOWERED (Year 2, First Rains)."
+  expect session.answer("grain 55")[5] == "Year 2, First Rains   Wisp bromeliad in A. FLOWERED."
+  expect session.answer("grain 28")[5..7] == [
+    "Year 1, First Rains   Wisp bromeliad in A. Flushed out by a storm (Year 2, Great",
+    "                      Rains).",
+  ]
+}
+
+test "an order ends a tenancy in the season that it's given under, and a ride has no date" {
+  var session = played(7, ["next", "prune A"])
+  expect session.answer("grain 14")[5]
+    == "Year 1, Great Rains   Cushion moss in A. Lost to pruning (Year 1, Late Rains)."
+
+  _ = type_lines(edit session, ["undo", "move A B"])
+  expect session.answer("grain 14")[5]
+    == "Year 1, Great Rains   Cushion moss in A, later in B. Still in post."
+}
+
+test "a posting that would be cut by the end of a page goes whole on the next" {
+  var session = played(22, ["house tank B", "house tank C", "house tank D"], seasons: 39)
+
+  expect session.answer("grain 17").last_items(2)
+    == ["Year 5, Late Rains    Diva orchid in E. Leaked.", "Type grain 17 2 for more."]
+  expect session.answer("grain 17 2")[3..] == [
+    "Year 5, Dry Season    Tank bromeliad in H. Employer blew away (Year 5, First",
+    "                      Rains).",
+    "Year 5, First Rains   Reached the ground, and retired from public life.",
+  ]
+}
+
+// ---- The final report ----
+
+test "the final report begins with the fortieth season's rain, and look repeats it" {
+  var session = played(7, seasons: 39)
+  reply = session.answer("next")
+
+  expect reply[1] == "Last season: drought (not showers). 4 grains landed, 0 reached the ground."
+  expect reply[2].starts_with("Flowerings:")
+  expect session.answer("look") == reply
+}
+
+test "the final report says what came of the last orders" {
+  var session = played(4, seasons: 39)
+  _ = session.answer("house jewel J")
+  reply = session.answer("next")
+
+  expect reply[0].ends_with("= 5 flowerings ==")
+  expect reply[1..3] == [
+    "Last season: a downpour (not a storm). 4 grains landed, 3 reached the ground.",
+    "Flowered: J.",
+  ]
+}
+
+fn years_of_service(final_report: Lines) -> Lines {
+  origin = final_report.find("Long ago  lake bed") else panic("there's a summary")
+  final_report[origin + 1..final_report.size - 2]
+}
+
+test "the summary gives the year of a flowering that came after its posting's year" {
+  var session = played(7, seasons: 40)
+  expect years_of_service(session.look())
+    == ["Year 1    Atlantic crossing, moss, diva (flowered in year 2)", "Year 3    the ground"]
+
+  session = played(5, seasons: 40)
+  expect years_of_service(session.look()) == [
+    "Year 1    Atlantic crossing, moss, diva (flowered), tank, briefly a frog",
+    "Year 2    moss, diva (flowered in year 3)",
+    "Year 3    tank, briefly a frog, moss",
+    "Year 4    diva (flowered), tank, briefly a frog",
+    "Year 5    the ground",
+  ]
+}
+
+// ---- Every reply fits one screen ----
+
+test "any line at all is answered in one screen" (seed: u64, lines: List<Text>) {
+  var session = Session(seed)
+  for line in lines { expect screen.fits(session.answer(line)) }
 }
 
 fn spelled(order: Order) -> Text {
@@ -194,168 +371,4 @@ test "the longest receipts fit one screen: any two species, swapped between any 
       for _ in 0..3 { session.expect_one_screen("undo") }
     }
   }
-}
-
-test "each page of the handbook comes up under its own word" {
-  (word, title) =
-    each(("help", "NOTICE TO ALL"), ("rules", "HOUSE RULES"), ("species", "APPLICANTS"))
-  var session = Session(7)
-  expect session.answer(word)[0].starts_with("== {title} ")
-}
-
-test "a record names the flat that a tenant was moved to and back from" {
-  var session = played(7, ["next", "move A B", "move B A"])
-
-  expect session.answer("grain 14").last()
-    == "Year 1, Great Rains   Cushion moss in A, later in B, then A. Still in post."
-}
-
-test "a flowering is dated by when it came, and not by when its tenancy began" {
-  var session = played(7, seasons: 40)
-
-  expect session.answer("grain")[5..7] == [
-    "Year 1, Great Rains   Cushion moss in A. Leaked (Year 1, Late Rains).",
-    "Year 1, Dry Season    Diva orchid in E. FLOWERED (Year 2, First Rains).",
-  ]
-}
-
-test "a tenancy has a second date only if it ended in a later season" {
-  var session = played(7, ["house wisp A"], seasons: 8)
-
-  expect session.answer("grain 43")[5]
-    == "Year 2, Late Rains    Wisp bromeliad in A. FLOWERED (Year 2, First Rains)."
-  expect session.answer("grain 55")[5] == "Year 2, First Rains   Wisp bromeliad in A. FLOWERED."
-  expect session.answer("grain 28")[5..7] == [
-    "Year 1, First Rains   Wisp bromeliad in A. Flushed out by a storm (Year 2, Great",
-    "                      Rains).",
-  ]
-}
-
-test "an order ends a tenancy in the season that it's given under, and a ride has no date" {
-  var session = played(7, ["next", "prune A"])
-  expect session.answer("grain 14")[5]
-    == "Year 1, Great Rains   Cushion moss in A. Lost to pruning (Year 1, Late Rains)."
-
-  _ = type_lines(edit session, ["undo", "move A B"])
-  expect session.answer("grain 14")[5]
-    == "Year 1, Great Rains   Cushion moss in A, later in B. Still in post."
-}
-
-fn years_of_service(final_report: Lines) -> Lines {
-  origin = final_report.find("Long ago  lake bed") else panic("there's a summary")
-  final_report[origin + 1..final_report.size - 2]
-}
-
-test "the summary gives the year of a flowering that came after its posting's year" {
-  var session = played(7, seasons: 40)
-  expect years_of_service(session.look())
-    == ["Year 1    Atlantic crossing, moss, diva (flowered in year 2)", "Year 3    the ground"]
-
-  session = played(5, seasons: 40)
-  expect years_of_service(session.look()) == [
-    "Year 1    Atlantic crossing, moss, diva (flowered), tank, briefly a frog",
-    "Year 2    moss, diva (flowered in year 3)",
-    "Year 3    tank, briefly a frog, moss",
-    "Year 4    diva (flowered), tank, briefly a frog",
-    "Year 5    the ground",
-  ]
-}
-
-test "a posting that would be cut by the end of a page goes whole on the next" {
-  var session = played(22, ["house tank B", "house tank C", "house tank D"], seasons: 39)
-
-  expect session.answer("grain 17").last_items(2)
-    == ["Year 5, Late Rains    Diva orchid in E. Leaked.", "Type grain 17 2 for more."]
-  expect session.answer("grain 17 2")[3..] == [
-    "Year 5, Dry Season    Tank bromeliad in H. Employer blew away (Year 5, First",
-    "                      Rains).",
-    "Year 5, First Rains   Reached the ground, and retired from public life.",
-  ]
-}
-
-test "the final report begins with the fortieth season's rain, and look repeats it" {
-  var session = played(7, seasons: 39)
-  reply = session.answer("next")
-
-  expect reply[1] == "Last season: drought (not showers). 4 grains landed, 0 reached the ground."
-  expect reply[2].starts_with("Flowerings:")
-  expect session.answer("look") == reply
-}
-
-test "the final report says what came of the last orders" {
-  var session = played(4, seasons: 39)
-  _ = session.answer("house jewel J")
-  reply = session.answer("next")
-
-  expect reply[0].ends_with("= 5 flowerings ==")
-  expect reply[1..3] == [
-    "Last season: a downpour (not a storm). 4 grains landed, 3 reached the ground.",
-    "Flowered: J.",
-  ]
-}
-
-test "an impossible forecast stands, and the rules know better" {
-  var session = played(7, seasons: 28)
-  reply = session.answer("look")
-
-  expect reply[0].contains("YEAR 8 OF 10, GREAT RAINS")
-  expect reply.has("Forecast: probably drought. About 14 grains, mostly on C and D.")
-
-  rules = chronicle.unwrapped(session.answer("rules"))
-  expect rules.contains("The Great Rains never bring a drought")
-  expect rules.contains("drought Nothing washes down. Only bromeliads can feed.")
-}
-
-test "a full name houses a species just as its short name does" {
-  var in_full = Session(7), in_short = Session(7)
-  replies = type_lines(edit in_full, [
-    "house tank bromeliad B",
-    "H Diva  Orchid f",
-    "house cushion moss C",
-    "house jewel orchid J",
-    "undo",
-    "house jewel orchid J",
-  ])
-
-  expect replies[0][0].starts_with("A tank bromeliad moves into B.")
-  expect replies[..3] == type_lines(edit in_short, ["house tank B", "house diva F", "house moss C"])
-  expect replies[3] == ["You've given this season's orders. Type next, or undo."]
-  expect replies[5][0].starts_with("A jewel orchid moves into J.")
-}
-
-test "cushion means moss" {
-  var session = Session(7)
-  replies = type_lines(edit session, ["house wisp bromeliad D", "house cushion G"])
-
-  expect replies[1][0].starts_with("A cushion moss moves into G.")
-  expect replies[0][0].starts_with("A wisp bromeliad moves into D.")
-  expect replies[1].any(line => line.starts_with("1 order left"))
-}
-
-test "a full name is refused as its short name is, and what's only like a name isn't one" {
-  who_and_where = "Say who and where, as in: house wisp B"
-  no_such_species = "No such species has applied. Try moss, wisp, tank, diva or jewel."
-  (line, message) = each(
-    ("house tank bromeliad H", "There's already a tank bromeliad in H."),
-    ("house tank bromeliad Z", "There's no such flat. They run from A to K."),
-    ("house diva orchid", who_and_where),
-    ("house cushion moss", who_and_where),
-    ("house orchid F", no_such_species),
-    ("house bromeliad B", no_such_species),
-    ("house c B", no_such_species),
-    ("house diva bromeliad F", who_and_where),
-    ("house tank brom B", who_and_where),
-    ("house moss B C", who_and_where),
-  )
-  var session = Session(7)
-
-  expect session.answer(line) == [message]
-  expect session.game == Game(7)
-}
-
-test "a mistyped grain or flat is told that either will do" {
-  var session = Session(7)
-  expect session.answer(each("grain AB", "grain J x", "grain J 1 1", "grain 1 2 3"))
-    == ["Say which grain or flat, and perhaps which page, as in: grain 12 2 or grain J"]
-  expect session.answer("grain L") == ["There's no such flat. They run from A to K."]
 }
