@@ -1,8 +1,9 @@
-import ./chronicle { Chronicle, rejoined, unwrapped }
+import ./chronicle { Chronicle }
 import ./game { orders_a_season }
 import ./ledger { Ledger }
 import ./model
 import ./plays { play_at_random, play_both }
+import ./reading { rejoined, unwrapped }
 import ./species { Species }
 import ./tree { Flat }
 

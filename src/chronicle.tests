@@ -119,18 +119,6 @@ pub fn Chronicle.summary(self) -> Text {
   text
 }
 
-pub fn unwrapped(lines: [Text]) -> Text { lines.join(" ").words().list().join(" ") }
-
-// Puts each indented line back on the end of the one above.
-pub fn rejoined(lines: [Text]) -> List<Text> {
-  var whole = List<Text>()
-  for line in lines {
-    if line.starts_with(" ") { whole[whole.size - 1] += " {line.trim()}" } else { whole.push(line) }
-  }
-
-  whole
-}
-
 // Returns the number of the most distinguished grain, by the rule in NOTES.md.
 pub fn best_number(model: Model, skies: [Weather]) -> Int {
   var best = 0, best_rank = (-1, -1, -1)

@@ -1,5 +1,6 @@
-import ./chronicle { Chronicle, unwrapped }
+import ./chronicle { Chronicle }
 import ./plays { play_at_random, play_both }
+import ./reading { unwrapped }
 import ./tree { Flat }
 import ./weather
 

@@ -1,7 +1,7 @@
 // These tests read the pages as a player would, and compare what they say with what the game does.
 import ./building { Building }
-import ./chronicle { unwrapped }
 import ./commands { Command, Mistake }
+import ./reading { unwrapped }
 import ./session { Session }
 import ./tree { Flat }
 import ./weather { Quarter, Rain }

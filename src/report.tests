@@ -2,6 +2,7 @@ import random
 import ./chronicle
 import ./model { Model }
 import ./plays { play_at_random, play_both, random_order }
+import ./reading { crown_line, expect_tree, unwrapped }
 
 test "every season's report fits one screen" (seed: u64, whim: u64) {
   _ = play_at_random(seed, whim, game => {
@@ -108,16 +109,12 @@ test "every figure in a season's report is the model's" (seed: u64, whim: u64) {
     )
     expect lines[0].ends_with("= {plain.flowerings.size.with_noun("flowering")} ==")
 
-    crown = lines.find_where(line => line.starts_with("crown")) else panic("the tree is drawn")
+    crown = crown_line(lines)
     if season > 0 {
-      expect chronicle.unwrapped(lines[1..crown]) == chronicle.news(plain, skies[season - 1], lost)
+      expect unwrapped(lines[1..crown]) == chronicle.news(plain, skies[season - 1], lost)
     }
 
-    for at, floor in Floor.all {
-      cells = Flat.all.filter(flat => flat.floor == floor).map(flat => chronicle.cell(plain, flat))
-      drawn = lines[crown + 2 * at].cut_text("* just flowered").0
-      expect chronicle.unwrapped([drawn]) == "{floor.name} {cells.join(" ")}"
-    }
+    expect_tree(lines, Flat.all.map(flat => chronicle.cell(plain, flat)))
 
     left = 3 - plain.orders_given
     expect lines[crown + 10] == chronicle.books(plain)

@@ -3,6 +3,7 @@ import random
 import ./chronicle { Chronicle }
 import ./model { Model }
 import ./plays { play_both, random_plan }
+import ./reading { rejoined, unwrapped }
 import ./species { Species }
 import ./tree { Flat }
 import ./typing { played, type_lines }
@@ -148,7 +149,7 @@ test "an impossible forecast stands, and the rules know better" {
   expect reply[0].contains("YEAR 8 OF 10, GREAT RAINS")
   expect reply.has("Forecast: probably drought. About 14 grains, mostly on C and D.")
 
-  rules = chronicle.unwrapped(session.answer("rules"))
+  rules = unwrapped(session.answer("rules"))
   expect rules.contains("The Great Rains never bring a drought")
   expect rules.contains("drought Nothing washes down. Only bromeliads can feed.")
 }
@@ -185,7 +186,7 @@ fn Session.expect_record(edit self, first: Str, number: Int, told: Chronicle) {
     _ = career.pop()
   }
 
-  expect chronicle.rejoined(career) == told.career
+  expect rejoined(career) == told.career
 }
 
 test "each grain's number brings up that grain's record" (seed: u64, whim: u64) {

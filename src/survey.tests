@@ -1,21 +1,25 @@
 // These tests read the pages as a player would.
 import random { Rng }
 import ./building { Fortune }
-import ./chronicle { unwrapped }
+import ./chronicle
 import ./ledger { Event }
 import ./model { Model }
 import ./plays { play_both }
+import ./reading { expect_tree, rejoined, unwrapped }
 import ./session { Session }
 import ./typing { mixed_tenants, played, type_lines }
 import ./weather { Weather }
 
 // The rows of a survey's tables, each on one line with single spaces.
-fn rows(reply: Lines) -> List<Text> { chronicle.rejoined(reply[4..]).map(row => unwrapped([row])) }
+fn rows(reply: Lines) -> List<Text> { rejoined(reply[4..]).map(row => unwrapped([row])) }
 
 // A survey of one rain has that rain's row, and then a row for each flat.
 fn rain_and_flats(reply: Lines) -> List<Text> {
   ([reply[4]] + reply[7..18]).map(row => unwrapped([row]))
 }
+
+// The first column of a survey of one rain, which shows each flat as the tree would.
+fn cells(reply: Lines) -> List<Text> { reply[7..18].map(row => copy row.cut_text("  ").0) }
 
 test "a survey of every rain" {
   var playing = played(2, mixed_tenants, seasons: 10)
@@ -128,15 +132,7 @@ test "showers without dust are surveyed, and then come as they were supposed" {
 
   next = playing.answer("next")
   expect next[1].starts_with("Last season: showers. 0 grains landed")
-  expect_same_tree(reply, next)
-}
-
-// The survey's first column has just what the report's tree has.
-fn expect_same_tree(surveyed: Lines, reported: Lines) {
-  crown = reported.find_where(line => line.starts_with("crown")) else panic("the tree is drawn")
-  drawn = [0, 2, 4, 6, 8].map(at => reported[crown + at][6..].cut_text("* just flowered").0)
-  cells = surveyed[7..18].map(row => row.cut_text("  ").0)
-  expect unwrapped([drawn.join(" ")]) == cells.join(" ")
+  expect_tree(next, cells(reply))
 }
 
 test "a survey follows this season's orders, even the last, and can't be undone" {
@@ -362,7 +358,7 @@ test "a real season that comes as it was supposed is reported as it was surveyed
       if Flat.all.all(
         flat => real.dust.count(it => it == flat) == supposed.dust.count(it => it == flat)
       ) and (is_frog_empty or real.frog_perch == supposed.frog_perch) {
-        expect_same_tree(surveyed, reported)
+        expect_tree(reported, cells(surveyed))
         lost = surveyed[4].words().last() else panic("the row ends with the grains lost")
         expect unwrapped(reported).contains("landed, {lost} reached the ground.")
         if not real.dust.is_empty() { times += 1 }
