@@ -2,7 +2,7 @@ import ./chronicle { Chronicle }
 import ./game { orders_a_season }
 import ./ledger { Ledger }
 import ./model
-import ./plays { play_at_random, play_both }
+import ./plays { play_restlessly, play_both }
 import ./reading { rejoined, unwrapped }
 import ./species { Species }
 import ./tree { Flat }
@@ -80,7 +80,7 @@ test "the most distinguished grain has the most flowerings, then frogs, then sen
 }
 
 test "a career tells of every flower and frog, and ends where the grain is" (seed: u64, whim: u64) {
-  game = play_at_random(seed, whim, _ => {})
+  game = play_restlessly(seed, whim, _ => {})
   for grain in game.building.ledger.grains {
     printed = career_lines(grain, game.past_weather())
     lines = rejoined(printed)
@@ -234,7 +234,7 @@ fn flowering_years(summary: Lines) -> List<Int> {
 
 test "records and summaries date each flowering as the season's news did" (seed: u64, whim: u64) {
   var spent = List<Size>()  // a season for each grain that a flowering in the news cost
-  game = play_at_random(seed, whim, playing => {
+  game = play_restlessly(seed, whim, playing => {
     // After an order, the news is still that which was counted before it.
     if playing.orders_left < 3 { return }
     for incident in playing.incidents.filter(it => it.fortune == :flowered) {

@@ -1,11 +1,11 @@
 import ./chronicle { Chronicle }
-import ./plays { play_at_random, play_both }
+import ./plays { play_restlessly, play_both }
 import ./reading { unwrapped }
 import ./tree { Flat }
 import ./weather
 
 test "the final report fits one screen" (seed: u64, whim: u64) {
-  expect screen.fits(final_report(play_at_random(seed, whim, _ => {})))
+  expect screen.fits(final_report(play_restlessly(seed, whim, _ => {})))
 }
 
 fn after_the_news(lines: [Text]) -> [Text] {

@@ -1,7 +1,7 @@
 import ./building { Fortune }
 import ./ledger { Event, Mishap, Place }
 import ./model { Lodger, Model, Spot }
-import ./plays { play_at_random, play_both }
+import ./plays { play_restlessly, play_both }
 import ./tree { Flat }
 
 test "three orders are carried out in a season, and a refused one doesn't count" {
@@ -24,8 +24,8 @@ test "the term ends after forty seasons" {
 }
 
 test "the same grains land in the same flats, however the decade is played" (seed: u64, whim: u64) {
-  first = play_at_random(seed, whim, _ => {})
-  second = play_at_random(seed, whim +% 1, _ => {})
+  first = play_restlessly(seed, whim, _ => {})
+  second = play_restlessly(seed, whim +% 1, _ => {})
 
   expect first.past_weather() == second.past_weather()
   expect first.building.ledger.grains.map(grain => grain.record[0])
@@ -35,7 +35,7 @@ test "the same grains land in the same flats, however the decade is played" (see
 test "the records agree with what could be seen at the time" (seed: u64, whim: u64) {
   // Where every grain was as each season ended.
   var sightings = List<List<Place>>()
-  finished = play_at_random(seed, whim, game => {
+  finished = play_restlessly(seed, whim, game => {
     if game.season() > sightings.size {
       sightings.push(game.building.ledger.grains.map(grain => grain.place()))
     }
@@ -50,7 +50,7 @@ test "the records agree with what could be seen at the time" (seed: u64, whim: u
 }
 
 test "every flowering that's counted was paid for in grains" (seed: u64, whim: u64) {
-  finished = play_at_random(seed, whim, _ => {})
+  finished = play_restlessly(seed, whim, _ => {})
   for (species, cost) in [(Species.moss, 0), (:wisp, 3), (:tank, 6), (:diva, 4), (:jewel, 2)] {
     spent = finished.building.ledger.grains.sum(grain => {
       grain.record.count(entry => entry.event is :flowered(_, spender) and spender == species)
@@ -63,7 +63,7 @@ test "every flowering that's counted was paid for in grains" (seed: u64, whim: u
 }
 
 test "the rain that's reported is the rain that fell on the grains" (seed: u64, whim: u64) {
-  finished = play_at_random(seed, whim, _ => {})
+  finished = play_restlessly(seed, whim, _ => {})
   for grain in finished.building.ledger.grains {
     for at, entry in grain.record {
       rain = finished.past_weather()[entry.season].rain

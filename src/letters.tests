@@ -1,6 +1,6 @@
 import ./building { Order }
 import ./model { Model }
-import ./plays { play_at_random, play_both }
+import ./plays { play_restlessly, play_both }
 import ./weather { Rain }
 
 test "every letter takes one line" {
@@ -23,7 +23,7 @@ test "a tenant on the wrong floor is heard first, and the rest as there's room" 
 fn says_goodbye(letter: Letter) -> Bool { letter.topic == :torn_off or letter.topic == :starved }
 
 test "a letter comes from a tenant, or from one who has just gone" (seed: u64, whim: u64) {
-  _ = play_at_random(seed, whim, game => {
+  _ = play_restlessly(seed, whim, game => {
     for letter in all_letters(game) {
       resident = game.building.tenant(letter.flat)?.species
       if says_goodbye(letter) {

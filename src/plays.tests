@@ -1,4 +1,12 @@
-// Ways to play a whole decade, for the tests of other modules.
+// Ways to play a whole decade, for the tests of other modules. The seed fixes the weather, and the
+// whim fixes the orders. There are two random players, which reach different trees:
+//
+// - `random_plan` is the one to start with. It often lets tenants grow old, so it meets more shade
+//   and more tearing off. Its orders are plain data, which `play_both` gives to the game and to the
+//   model, and which a test can also type at a session.
+// - `play_restlessly` meddles all decade long, so it has more moves and evictions. It keeps no
+//   model. Use it for what can be checked on the game alone, such as that a report fits the screen,
+//   or as an example of poor play.
 import random { Rng }
 import ./building { Order }
 import ./game { Game }
@@ -17,8 +25,9 @@ pub fn random_order(edit rng: Rng) -> Order {
   }
 }
 
-// Plays at random, and shows the game to `inspect` after every order and every season.
-pub fn play_at_random(seed: u64, whim: u64, inspect: fn(Game)) -> Game {
+// Tries up to four orders in every season, and shows the game to `inspect` after every order that's
+// accepted and every season.
+pub fn play_restlessly(seed: u64, whim: u64, inspect: fn(Game)) -> Game {
   var playing = Game(seed), rng = random.new(whim)
   while not playing.is_over() {
     for _ in 0..rng.below(5) {

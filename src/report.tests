@@ -1,11 +1,11 @@
 import random
 import ./chronicle
 import ./model { Model }
-import ./plays { play_at_random, play_both, random_order }
+import ./plays { play_restlessly, play_both, random_order }
 import ./reading { crown_line, expect_tree, unwrapped }
 
 test "every season's report fits one screen" (seed: u64, whim: u64) {
-  _ = play_at_random(seed, whim, game => {
+  _ = play_restlessly(seed, whim, game => {
     if not game.is_over() { expect screen.fits(season_report(game)) }
   })
 }
@@ -55,7 +55,7 @@ test "the picture marks who has flowered, who is overgrown and who is leaving" (
   seed: u64,
   whim: u64,
 ) {
-  _ = play_at_random(seed, whim, game => {
+  _ = play_restlessly(seed, whim, game => {
     for flat in Flat.all {
       tenant = game.building.tenant(flat) else continue
       shown = cell(game.building, flat)

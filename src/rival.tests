@@ -1,5 +1,5 @@
 import ./model { Model }
-import ./plays { play_at_random }
+import ./plays { play_restlessly }
 import ./weather
 
 test "the manual sees out any decade, and gets some flowers" (seed: u64) {
@@ -8,7 +8,7 @@ test "the manual sees out any decade, and gets some flowers" (seed: u64) {
 
 test "decisions matter: the manual does far better than orders given at random" {
   seed = u64(each(0..10))
-  expect play(seed).flowerings.size > 2 * play_at_random(seed, seed, _ => {}).flowerings.size
+  expect play(seed).flowerings.size > 2 * play_restlessly(seed, seed, _ => {}).flowerings.size
 }
 
 test "the par is what the plan in NOTES.md gets in the plain model" (seed: u64) {
