@@ -6,7 +6,7 @@ import ./plays { play_both, random_plan }
 import ./reading { rejoined, unwrapped }
 import ./species { Species }
 import ./tree { Flat }
-import ./typing { played, type_lines }
+import ./typing { mixed_tenants, played, type_lines }
 import ./weather
 
 // ---- Orders, undo and retry ----
@@ -88,6 +88,8 @@ test "once the decade is over, only its records can be read" {
 
 // ---- Mistakes ----
 
+const no_such_flat = "There's no such flat. They run from A to K."
+
 test "a mistake is explained, and costs nothing" {
   (line, message) = each(
     ("prune B", "Nobody lives in B."),
@@ -110,7 +112,7 @@ test "a full name is refused as its short name is, and what's only like a name i
   no_such_species = "No such species has applied. Try moss, wisp, tank, diva or jewel."
   (line, message) = each(
     ("house tank bromeliad H", "There's already a tank bromeliad in H."),
-    ("house tank bromeliad Z", "There's no such flat. They run from A to K."),
+    ("house tank bromeliad Z", no_such_flat),
     ("house diva orchid", who_and_where),
     ("house cushion moss", who_and_where),
     ("house orchid F", no_such_species),
@@ -130,7 +132,53 @@ test "a mistyped grain or flat is told that either will do" {
   var session = Session(7)
   expect session.answer(each("grain AB", "grain J x", "grain J 1 1", "grain 1 2 3"))
     == ["Say which grain or flat, and perhaps which page, as in: grain 12 2 or grain J"]
-  expect session.answer("grain L") == ["There's no such flat. They run from A to K."]
+  expect session.answer("grain L") == [no_such_flat]
+}
+
+test "a move to the same flat is refused for who lives there, or for nobody living there" {
+  var session = Session(7)
+
+  expect session.answer("move A A") == ["There's already a cushion moss in A."]
+  expect session.answer("move B B") == ["Nobody lives in B."]
+}
+
+test "with no orders left, an order is refused for that, unless it's mistyped" {
+  var session = played(7, ["house wisp B", "house wisp C", "house wisp D"])
+
+  expect session.answer(each("prune K", "house wisp B"))
+    == ["You've given this season's orders. Type next, or undo."]
+  expect session.answer("prune Z") == [no_such_flat]
+}
+
+test "once the decade is over, an order is refused for that, unless it's mistyped" {
+  var session = played(7, seasons: 39)
+  _ = type_lines(edit session, ["house jewel K", "next"])
+
+  expect session.answer("undo") == ["There's no order to withdraw this season."]
+  expect session.answer("prune B") == ["Your ten years are up. Type retry to have them again."]
+  expect session.answer("prune Z") == [no_such_flat]
+}
+
+test "where there are no grains, that's said, whatever page is asked for" {
+  var session = Session(7)
+
+  expect session.answer(each("grain E 0", "grain E 5")) == ["There are no grains in E."]
+  expect session.answer("grain 5 9") == ["No dust has landed yet."]
+}
+
+test "a survey's number of grains may have leading zeros, but no sign" {
+  var session = Session(7)
+  reply = session.answer("if 008")
+
+  expect reply == session.answer("if 8") and reply[1] == "Supposing 8 grains: A 1, B 1, C 3, D 3."
+  expect session.answer("if +8")
+    == ["Say which rain, or 0 to 50 grains, or both in that order, as in: if storm 30"]
+}
+
+test "retry has to be typed in full, and alone" {
+  var session = Session(7)
+  expect session.answer(each("re", "retry 8"))
+    == ["The office has no form for that. Type help for a list."]
 }
 
 // ---- The handbook ----
@@ -140,6 +188,11 @@ test "each page of the handbook comes up under its own word" {
     each(("help", "NOTICE TO ALL"), ("rules", "HOUSE RULES"), ("species", "APPLICANTS"))
   var session = Session(7)
   expect session.answer(word)[0].starts_with("== {title} ")
+}
+
+test "a question mark brings up what help does" {
+  var session = Session(7)
+  expect session.answer("?") == session.answer("help")
 }
 
 test "an impossible forecast stands, and the rules know better" {
@@ -152,6 +205,34 @@ test "an impossible forecast stands, and the rules know better" {
   rules = unwrapped(session.answer("rules"))
   expect rules.contains("The Great Rains never bring a drought")
   expect rules.contains("drought Nothing washes down. Only bromeliads can feed.")
+}
+
+// ---- A season's report ----
+
+test "pruning upstairs ends the shade at once, in the letters and in a survey" {
+  var session = played(2, mixed_tenants, seasons: 10)
+  complaint = `E, diva: "I do not perform under somebody's hem. Have upstairs pruned."`
+  expect session.answer("look").has(complaint)
+
+  _ = session.answer("prune B")
+  reply = session.answer("look")
+  expect reply.has(`E, diva: "There is an ant."`) and not reply.has(complaint)
+
+  surveyed = session.answer("if downpour 8")
+  expect surveyed.has("B wisp 2/3           2      1  needs 1 more")
+  expect surveyed.has("E diva* 1/4 +6       3      8  flowers")
+}
+
+test "nobody writes from an empty tree, but there's still news of the supplier" {
+  var session = played(7, seasons: 18)
+  reply = session.answer("look")
+  books = reply.find_where(line => line.starts_with("Books:")) else panic("they're printed")
+
+  expect reply[0].starts_with("== YEAR 5 OF 10, DRY SEASON ")
+  expect unwrapped(reply).count("(vacant)") == 11
+  expect reply[books + 1..reply.size - 2]
+    == ["", "", "An envelope! It is your own, and it is empty."]
+  expect reply[reply.size - 2].starts_with("Forecast:")
 }
 
 // ---- Service records ----
