@@ -117,12 +117,12 @@ fn rest_of_tenancy(began: Size, later: [Entry]) -> Text {
 }
 
 table mishap_name(mishap: Mishap) -> Str {
-  :pruned    => "Lost to pruning"
-  :jostled   => "Spilled in a move"
-  :evicted   => "Employer evicted"
-  :battered  => "Flushed out by a storm"
-  :torn_off  => "Employer blew away"
-  :abandoned => "Employer left"
+  :pruned   => "Lost to pruning"
+  :jostled  => "Spilled in a move"
+  :evicted  => "Employer evicted"
+  :flushed  => "Flushed out by a storm"
+  :torn_off => "Employer blew away"
+  :starved  => "Employer left"
 }
 
 fn spell_as_frog(later: [Entry]) -> Text {

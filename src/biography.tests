@@ -266,7 +266,7 @@ fn carried_about(moves: [Size], first_season: Size = 0) -> Grain {
     }
 
     ledger.close_season()
-    ledger.post(:dropped(here, :tank, :battered), 1)
+    ledger.post(:dropped(here, :tank, :flushed), 1)
   }
 
   ledger.grains[0]

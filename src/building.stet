@@ -11,12 +11,12 @@ pub const leaves_after = 6
 
 pub data Tenant {
   species: Species,
-  growth: Size = 0,          // seasons in which it has fed since it was housed or pruned
+  meals: Size = 0,           // seasons in which it has fed since it was housed or pruned
   seasons_unfed: Size = 0,   // in a row
   fortune: Fortune? = none,  // what befell it last season, wherever it lived then
 }
 
-pub fn Tenant.is_overgrown(self) -> Bool { @growth >= overgrown_after }
+pub fn Tenant.is_overgrown(self) -> Bool { @meals >= overgrown_after }
 
 // Two more seasons without a meal will do it, which leaves the superintendent time to act.
 pub fn Tenant.is_about_to_leave(self) -> Bool { @seasons_unfed >= leaves_after - 2 }
@@ -58,19 +58,19 @@ pub spec fn Building.makes_sense(self, order: Order) -> Bool {
   }
 }
 
-// Who lives in a flat once the order has been carried out. A move leaves a tenant's growth and
-// hunger as they were, and pruning resets only its growth.
+// Who lives in a flat once the order has been carried out. A move leaves a tenant's meals and
+// hunger as they were, and pruning resets only its meals.
 pub spec fn Building.tenant_after(self, order: Order, flat: Flat) -> Tenant? {
   match order {
     :house(species, target) if flat == target => Tenant {
       species,
-      growth: 0,
+      meals: 0,
       seasons_unfed: 0,
       fortune: none,
     }
     :move(from, to) if flat == to => @tenants.get(from)
     :move(from, to) if flat == from => @tenants.get(to)
-    :prune(target) if flat == target => Tenant { ..try @tenants.get(flat), growth: 0 }
+    :prune(target) if flat == target => Tenant { ..try @tenants.get(flat), meals: 0 }
     else => @tenants.get(flat)
   }
 }
@@ -147,7 +147,7 @@ fn Building.prune(edit self, flat: Flat) {
 
   tenant = @tenant(flat) else fail Refusal.vacant(flat)
   @ledger.post_all(:dropped(flat, tenant.species, :pruned))
-  @tenants[flat] = Tenant { ..tenant, growth: 0 }
+  @tenants[flat] = Tenant { ..tenant, meals: 0 }
 }
 
 // The tenant, if there is one, goes, and leaves its grains loose in the flat.

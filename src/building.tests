@@ -46,7 +46,7 @@ test "two tenants trade flats, and each keeps its own grains" {
 test "pruning cuts a tenant back, and shakes out its grains" {
   var building = Building()
   building.lodge(:diva, :e, 3)
-  building.tenants[:e] = Tenant { species: :diva, growth: 7 }
+  building.tenants[:e] = Tenant { species: :diva, meals: 7 }
   building.carry_out(:prune(:e))
 
   expect building.tenant(:e) == Tenant { species: :diva }
@@ -107,8 +107,8 @@ test "a storm flushes everyone but moss and the flat below it, and moss catches 
   building.lodge(:tank, :j, 5)
 
   expect building.endure(:storm, 10) == [
-    Incident { flat: :a, species: :wisp, fortune: :battered },
-    Incident { flat: :j, species: :tank, fortune: :battered },
+    Incident { flat: :a, species: :wisp, fortune: :flushed },
+    Incident { flat: :j, species: :tank, fortune: :flushed },
   ]
   expect [Flat.a, :e, :h, :j].map(flat => building.held(flat)) == [0, 9, 3, 0]
   expect building.ledger.count(:ground) == 9

@@ -71,9 +71,9 @@ pub fn Chronicle.new(speck: Speck, skies: [Weather]) -> Chronicle {
       :dropped(_, _, :pruned) => told.end_tenancy(season, "{moved}. Lost to pruning")
       :dropped(_, _, :jostled) => told.end_tenancy(season, "{moved}. Spilled in a move")
       :dropped(_, _, :evicted) => told.end_tenancy(season, "{moved}. Employer evicted")
-      :dropped(_, _, :battered) => told.end_tenancy(season, "{moved}. Flushed out by a storm")
+      :dropped(_, _, :flushed) => told.end_tenancy(season, "{moved}. Flushed out by a storm")
       :dropped(_, _, :torn_off) => told.end_tenancy(season, "{moved}. Employer blew away")
-      :dropped(_, _, :abandoned) => told.end_tenancy(season, "{moved}. Employer left")
+      :dropped(_, _, :starved) => told.end_tenancy(season, "{moved}. Employer left")
       :swallowed(_) => {
         told.end_tenancy(season, "{moved}. Eaten")
         told.begin(season, "", "currently a frog")
@@ -185,7 +185,7 @@ pub fn fortunes(model: Model) -> Text {
   var text = ""
   for (fortune, label) in [
     (Fortune.flowered, "Flowered"),
-    (:battered, "Flushed"),
+    (:flushed, "Flushed"),
     (:torn_off, "Torn off"),
     (:starved, "Starved out"),
   ] {

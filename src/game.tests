@@ -70,7 +70,7 @@ test "the rain that's reported is the rain that fell on the grains" (seed: u64, 
       match entry.event {
         :washed(_) => expect rain != :drought
         :leaked(_, _) | :swallowed(_) => expect rain is :showers | :downpour
-        :dropped(_, _, :battered | :torn_off) => expect rain == :storm
+        :dropped(_, _, :flushed | :torn_off) => expect rain == :storm
         :landed(_) if rain != :drought => expect grain.record[at + 1].season == entry.season
         else => {}
       }
@@ -82,10 +82,10 @@ fn expect_same_tenants(game: Game, model: Model) {
   for flat in Flat.all {
     expect game.building.tenant(flat).map(it => Lodger {
       species: it.species,
-      meals: it.growth,
+      meals: it.meals,
       fasts: it.seasons_unfed,
       is_in_flower: it.fortune == :flowered,
-      is_rinsed: it.fortune == :battered,
+      is_flushed: it.fortune == :flushed,
     }) == model.lodgers.get(flat)
   }
 

@@ -8,7 +8,7 @@ import ./tree { Flat }
 pub type Place = sahara | loose(Flat) | tenant(Flat, Species) | frog | ground
 
 // Why a tenant let go of a grain that it would rather have kept.
-pub type Mishap = pruned | jostled | evicted | battered | torn_off | abandoned
+pub type Mishap = pruned | jostled | evicted | flushed | torn_off | starved
 
 pub type Event =
   | landed(Flat)
@@ -105,7 +105,7 @@ pub spec fn Ledger.tally(self, entry: Entry) -> Int {
   @grains.sum(grain => grain.record.count_of(entry))
 }
 
-// What posting an event this season, for `amount` grains, adds to the tally of an entry.
+// What an event that happens to `amount` grains this season adds to the tally of an entry.
 pub spec fn Ledger.written(self, event: Event, amount: Int, entry: Entry) -> Int {
   if entry.season == @season and entry.event == event { amount } else { 0 }
 }

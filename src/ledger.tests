@@ -4,7 +4,7 @@ fn with_grains(amount: Size) -> Ledger {
   ledger
 }
 
-test "a posting moves the earliest arrivals, and dates their entries" {
+test "an event happens to the earliest arrivals first, and their entries are dated" {
   var ledger = with_grains(3)
   ledger.close_season()
   ledger.post(:absorbed(:a, :moss), 2)

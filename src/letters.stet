@@ -14,7 +14,7 @@ type Topic =
   | overgrown
   | shaded
   | wrong_light
-  | battered
+  | flushed
   | drought
   | flowered
   | sundry
@@ -82,7 +82,7 @@ fn all_letters(game: Game) -> List<Letter> {
 
 table topic_of(fortune: Fortune) -> Topic {
   :flowered => :flowered
-  :battered => :battered
+  :flushed  => :flushed
   :torn_off => :torn_off
   :starved  => :starved
 }
@@ -119,7 +119,7 @@ fn from_moss(topic: Topic) -> List<Text> {
       "We now overhang. It was put to a vote.",
     ]
     :drought => ["We are not dead. We are brown. There is a difference.", "Adjourned until moist."]
-    :shaded | :wrong_light | :battered | :flowered | :sundry => [
+    :shaded | :wrong_light | :flushed | :flowered | :sundry => [
       "We do not leak. We redistribute.",
       "Stop asking when we will flower. Consult any textbook.",
       "We have been here 450 million years and the tap still drips.",
@@ -139,7 +139,7 @@ fn from_wisp(topic: Topic) -> List<Text> {
       "Am catching the wind rather. Bring scissors.",
     ]
     :shaded | :wrong_light => ["Was promised the crown. This is a corridor."]
-    :battered => ["Had savings. Had a storm. Have a view."]
+    :flushed => ["Had savings. Had a storm. Have a view."]
     :drought => ["Lovely weather. Can't think what the others are on about.", "Dry. Suits me."]
     :flowered => [
       "Flowered. Dropped the leftovers on whoever that is.",
@@ -165,7 +165,7 @@ fn from_tank(topic: Topic) -> List<Text> {
     ]
     :shaded => ["Upstairs has put the pool in shadow. No flower until it's pruned."]
     :wrong_light => ["I cannot flower in a cellar, though I will go on filling."]
-    :battered => ["I asked for a top-up. I have been rinsed."]
+    :flushed => ["I asked for a top-up. I have been rinsed."]
     :drought => ["Some of us thought to put water by.", "No, the neighbors may not borrow a cup."]
     :flowered => [
       "I have produced a red spike. Kindly have it admired.",
@@ -191,7 +191,7 @@ fn from_diva(topic: Topic) -> List<Text> {
     ]
     :shaded => ["I do not perform under somebody's hem. Have upstairs pruned."]
     :wrong_light => ["I cannot work in this light. Bough or fork, as per my contract."]
-    :battered => ["The storm took everything. Other orchids are given moss."]
+    :flushed => ["The storm took everything. Other orchids are given moss."]
     :drought => [
       "I asked for still water. I did not mean this still.",
       "One cannot eat it dry, you know.",
@@ -220,7 +220,7 @@ fn from_jewel(topic: Topic) -> List<Text> {
     ]
     :shaded => ["I did ask for shade, but upstairs has rather overdone it."]
     :wrong_light => ["It's awfully bright. Might I have the trunk, or the foot?"]
-    :battered => ["The entire building has just passed through my flat."]
+    :flushed => ["The entire building has just passed through my flat."]
     :drought => ["I gather there is dust upstairs. How nice for upstairs.", "I miss the leak."]
     :flowered => [
       "I have flowered. It is quite small. You needn't come down.",

@@ -52,8 +52,8 @@ fn causes(plain: Model, last_rain: Rain?) -> List<Letter> {
       letters.push(Letter { flat, species: lodger.species, topic: :flowered })
     }
 
-    if lodger.is_rinsed {
-      letters.push(Letter { flat, species: lodger.species, topic: :battered })
+    if lodger.is_flushed {
+      letters.push(Letter { flat, species: lodger.species, topic: :flushed })
     }
 
     can_flower = model.price(lodger.species, flat) is not none

@@ -16,7 +16,7 @@ pub data Lodger {
   meals: Int = 0,
   fasts: Int = 0,
   is_in_flower: Bool = false,
-  is_rinsed: Bool = false,
+  is_flushed: Bool = false,
 }
 
 pub data Model {
@@ -145,7 +145,7 @@ fn Model.trade(edit self, one: Flat, other: Flat) {
 pub fn Model.pass_season(edit self, sky: Weather) {
   is_mild = sky.rain == :showers or sky.rain == :downpour
   @incidents.clear()
-  for flat in @occupied() { @lodgers[flat].is_rinsed = false }
+  for flat in @occupied() { @lodgers[flat].is_flushed = false }
 
   // 1. Dust, and what the frog brings back.
   @shift(:frog, :loose(sky.frog_perch), :returned(sky.frog_perch))
@@ -201,7 +201,7 @@ pub fn Model.pass_season(edit self, sky: Weather) {
 
     if @lodgers[flat].fasts == 6 {
       @note(flat, :starved)
-      @turn_out(flat, :abandoned)
+      @turn_out(flat, :starved)
     }
   }
 
@@ -230,9 +230,9 @@ fn Model.blow(edit self) {
   for flat in @occupied() {
     is_sheltered = @lodgers[flat].species == :moss or @upstairs(flat).any(it => it.species == :moss)
     if not is_sheltered and @count(:held(flat)) > 0 {
-      @note(flat, :battered)
-      @lodgers[flat].is_rinsed = true
-      @shake(flat, :battered)
+      @note(flat, :flushed)
+      @lodgers[flat].is_flushed = true
+      @shake(flat, :flushed)
     }
   }
 }

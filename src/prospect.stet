@@ -59,7 +59,7 @@ pub type Note =
 
 pub fn Prospect.notes(self, flat: Flat) -> List<Note> {
   Tenant { species, .. } = @earlier.tenant(flat) else return []
-  flushed = @grains_affected(:dropped(flat, species, :battered))
+  flushed = @grains_affected(:dropped(flat, species, :flushed))
   swallowed = @grains_affected(:swallowed(flat))
   leaked = @grains_affected(:leaked(flat, species))
 

@@ -57,7 +57,7 @@ pub fn news(incidents: [Incident]) -> Text {
 
 table fortune_name(fortune: Fortune) -> Str {
   :flowered => "Flowered"
-  :battered => "Flushed"
+  :flushed  => "Flushed"
   :torn_off => "Torn off"
   :starved  => "Starved out"
 }

@@ -59,7 +59,7 @@ test "the picture marks who has flowered, who is overgrown and who is leaving" (
     for flat in Flat.all {
       tenant = game.building.tenant(flat) else continue
       shown = cell(game.building, flat)
-      expect shown.has('#') == (tenant.growth >= 10)
+      expect shown.has('#') == (tenant.meals >= 10)
       expect shown.has('!') == (tenant.seasons_unfed >= 4)
 
       // A tenant who has since been moved takes its flower along.

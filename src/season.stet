@@ -4,7 +4,7 @@ part of building
 pub const leaks_one_in = 3
 pub const frog_appetite = 2
 
-pub type Fortune = flowered | battered | torn_off | starved
+pub type Fortune = flowered | flushed | torn_off | starved
 pub data Incident { flat: Flat, species: Species, fortune: Fortune }
 
 // Whether this can happen to a grain in such rain, once the dust and the frog have arrived.
@@ -18,9 +18,9 @@ pub spec fn rain_allows(rain: Rain, event: Event) -> Bool {
     }
     :leaked(_, _) | :swallowed(_) => rain is :showers | :downpour
     :flowered(flat, species) => species.bloom() is some(bloom) and bloom.suits(flat.floor)
-    :dropped(_, species, :battered) => rain == :storm and species != :moss
+    :dropped(_, species, :flushed) => rain == :storm and species != :moss
     :dropped(_, _, :torn_off) => rain == :storm
-    :dropped(_, _, :abandoned) => true
+    :dropped(_, _, :starved) => true
     :dropped(_, _, :pruned | :jostled | :evicted) | :carried(_, _, _) => false
     :landed(_) | :returned(_) => false
   }
@@ -149,7 +149,7 @@ fn Building.rain(edit self, rain: Rain, edit incidents: List<Incident>) -> List<
     invariant paid_for(old @ledger, @ledger, old incidents, incidents)
     invariant @ledger.count(:frog) == (old @ledger).count(:frog)
 
-    if rain == :storm { @batter(flat, edit incidents) }
+    if rain == :storm { @tear_off_or_flush(flat, edit incidents) }
     if @feed(flat, rain) > 0 { fed.push(flat) }
     if rain != :drought { @ledger.post_all(:washed(flat)) }
   }
@@ -181,7 +181,7 @@ fn Building.is_sheltered(self, flat: Flat) -> Bool {
   (flat.above() + [flat]).any(near => @tenant(near)?.species == :moss)
 }
 
-fn Building.batter(edit self, flat: Flat, edit incidents: List<Incident>) {
+fn Building.tear_off_or_flush(edit self, flat: Flat, edit incidents: List<Incident>) {
   claim paid_for(old @ledger, @ledger, old incidents, incidents)
   claim only_drained(old @ledger, @ledger)
   claim weathered(old @ledger, @ledger, :storm)
@@ -192,8 +192,8 @@ fn Building.batter(edit self, flat: Flat, edit incidents: List<Incident>) {
     @vacate(flat, :torn_off)
     incidents.push(Incident { flat, species, fortune: :torn_off })
   } else if not @is_sheltered(flat) and @held(flat) > 0 {
-    @ledger.post_all(:dropped(flat, species, :battered))
-    incidents.push(Incident { flat, species, fortune: :battered })
+    @ledger.post_all(:dropped(flat, species, :flushed))
+    incidents.push(Incident { flat, species, fortune: :flushed })
   }
 }
 
@@ -240,11 +240,11 @@ fn Building.age(edit self, flat: Flat, has_fed: Bool, edit incidents: List<Incid
   // A tenant who's still here has had at most one fortune, since a flushed one can't flower.
   fortune = incidents.first_where(it => it.flat == flat)?.fortune
   if has_fed {
-    @tenants[flat] = Tenant { ..tenant, fortune, growth: tenant.growth + 1, seasons_unfed: 0 }
+    @tenants[flat] = Tenant { ..tenant, fortune, meals: tenant.meals + 1, seasons_unfed: 0 }
   } else if tenant.seasons_unfed + 1 < leaves_after {
     @tenants[flat] = Tenant { ..tenant, fortune, seasons_unfed: tenant.seasons_unfed + 1 }
   } else {
-    @vacate(flat, :abandoned)
+    @vacate(flat, :starved)
     incidents.push(Incident { flat, species: tenant.species, fortune: :starved })
   }
 }

@@ -85,7 +85,7 @@ fn rain_row(rain: Rain, percent: Int, outcome: Prospect) -> Text {
 
 fn flat_row(outcome: Prospect, flat: Flat) -> List<Text> {
   (eaten, meals) = match outcome.later.tenant(flat) {
-    some(tenant) => ("{outcome.eaten(flat)}", "{tenant.growth}")
+    some(tenant) => ("{outcome.eaten(flat)}", "{tenant.meals}")
     none => ("", "")
   }
 

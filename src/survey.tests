@@ -260,7 +260,7 @@ fn modeled_flats(before: Model, after: Model) -> List<Text> {
 
 fn modeled_notes(after: Model, events: [Event], flat: Flat) -> List<Text> {
   fortunes: List<Fortune> = after.incidents.filter(it => it.flat == flat).map(it => it.fortune)
-  flushed = events.count(it => it is :dropped(spot, _, :battered) and spot == flat)
+  flushed = events.count(it => it is :dropped(spot, _, :flushed) and spot == flat)
   swallowed = events.count(it => it == :swallowed(flat))
   leaked = events.count(it => it is :leaked(spot, _) and spot == flat)
   candidates: List<(Bool, Text)> = [
