@@ -1,4 +1,5 @@
-// A grain's service record, told from its entries in the ledger and from nothing else.
+// A grain's service record, told from its entries in the ledger. The weather only adds how long its
+// crossing took.
 import ./ledger { Entry, Event, Grain, Mishap }
 import ./screen { Lines }
 import ./weather { Weather }

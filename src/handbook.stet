@@ -1,10 +1,12 @@
-// The pages that explain the game. Their numbers come from the rules themselves.
+// The pages that explain the game. A rule's number that they give in digits comes from the rule
+// itself. One in words, such as "ten years" or "half", has to be kept true by hand.
 import unicode
 import ./building
 import ./game
 import ./screen { Lines }
 import ./species { Species }
 import ./tree { Floor }
+import ./weather
 
 fn page(title: Str, aside: Str, body: Str) -> Lines {
   var lines: Lines = [screen.heading(title, aside)]
@@ -49,7 +51,7 @@ pub fn rules() -> Lines {
     "each season, in order",
     """
       1. DUST lands on the crown. Most comes in the Great Rains, and the windward side
-         holds for a year. Rain forecasts are right 7 times in 10, else a step out.
+         holds for a year. Rain forecasts are right {weather.right_in_ten} times in 10, else a step out.
          The Great Rains never bring a drought and the Dry Season never brings a
          storm, whatever the forecast says.
       2. RAIN. Each tenant feeds on what's loose in its flat, up to its appetite.

@@ -118,7 +118,7 @@ pub fn Building.pass_season(
   @ledger.post_all(:returned(frog_perch))
   spec arrived = @ledger
   fed = @rain(rain, edit incidents)
-  if rain.is_useful() { @feed_frog() }
+  if rain.is_moderate() { @feed_frog() }
   for flat in Flat.all {
     invariant weathered(arrived, @ledger, rain) and paid_for(arrived, @ledger, [], incidents)
 
@@ -225,7 +225,7 @@ fn Building.flower_or_leak(edit self, flat: Flat, rain: Rain, edit incidents: Li
       and @held(flat) >= bloom.cost {
     @ledger.post(:flowered(flat, species), bloom.cost)
     incidents.push(Incident { flat, species, fortune: :flowered })
-  } else if rain.is_useful() {
+  } else if rain.is_moderate() {
     @ledger.post(:leaked(flat, species), @held(flat) / leaks_one_in)
   }
 }

@@ -9,8 +9,9 @@ pub const seasons = years * seasons_a_year
 // From driest to wettest.
 pub type Rain = drought | showers | downpour | storm
 
-// Showers and downpours feed the tenants and make them leak. The two extremes do neither.
-pub fn Rain.is_useful(self) -> Bool { self is :showers | :downpour }
+// Only in such rain do tenants leak and the frog dine. Some tenants feed in any rain, as `can_feed`
+// in season.stet says.
+pub fn Rain.is_moderate(self) -> Bool { self is :showers | :downpour }
 
 // The half of the crown that faces the year's wind, and catches most of the dust.
 pub table Side | flats: [Flat; 2] {
@@ -104,9 +105,10 @@ fn draw_landing(edit rng: Rng, windward: Side) -> Flat {
   side.flats[rng.below(2)]
 }
 
-const right_in_ten = 7
+// How many rain forecasts in ten are right.
+pub const right_in_ten = 7
 
-// The forecast is right seven times in ten, and otherwise one step out.
+// A forecast that isn't right is one step out.
 fn guess_rain(edit rng: Rng, rain: Rain) -> Rain {
   claim (Int(result) - Int(rain)).abs() <= 1
 
