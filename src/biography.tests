@@ -1,28 +1,15 @@
 import ./chronicle { Chronicle }
 import ./game { orders_a_season }
+import ./grains { grain_with, in_a_flower, in_the_frog }
 import ./ledger { Ledger }
 import ./model
 import ./plays { play_restlessly, play_both }
+import ./ranking
 import ./reading { rejoined, unwrapped }
 import ./species { Species }
 import ./tree { Flat }
 
-// A grain that lands on A, and then has one of these events in each season.
-fn grain_with(events: [Event]) -> Grain {
-  var ledger = Ledger()
-  ledger.land(:a)
-  for event in events {
-    ledger.close_season()
-    ledger.post(event, 1)
-  }
-
-  ledger.grains[0]
-}
-
 fn career_lines(grain: Grain, past: [Weather]) -> Lines { career(grain, past).join([]) }
-
-const in_the_frog: List<Event> = [:absorbed(:a, :tank), :swallowed(:a)]
-const in_a_flower: List<Event> = [:absorbed(:a, :wisp), :flowered(:a, :wisp)]
 
 test "a career is told a posting at a time" {
   grain = grain_with([
@@ -41,7 +28,7 @@ test "a career is told a posting at a time" {
   ])
   past = weather.decade(7)
 
-  expect honors(grain) == "1 flowering, 4 tenancies, once a frog"
+  expect ranking.honors(grain) == "1 flowering, 4 tenancies, once a frog"
   expect career_lines(grain, past) == [
     "Long ago              A diatom. Then lake bed, in Chad, for some 6,000 years.",
     "Year 1, Great Rains   Crossed the Atlantic in {past[0].crossing_days} days. Landed on A.",
@@ -70,23 +57,14 @@ test "a career is told a posting at a time" {
     == ["Long ago  lake bed", "...       (and so on: see the full record)", "Year 4    the ground"]
 }
 
-test "the most distinguished grain has the most flowerings, then frogs, then seniority" {
-  idle = grain_with([])
-  lodger = grain_with([:absorbed(:a, :moss), :leaked(:a, :moss), :absorbed(:e, :moss)])
-
-  expect most_distinguished([lodger, grain_with(in_the_frog), grain_with(in_a_flower)]) == 2
-  expect most_distinguished([lodger, grain_with(in_the_frog)]) == 1
-  expect most_distinguished([idle, lodger, lodger]) == 1
-}
-
 test "a career tells of every flower and frog, and ends where the grain is" (seed: u64, whim: u64) {
   game = play_restlessly(seed, whim, _ => {})
   for grain in game.building.ledger.grains {
     printed = career_lines(grain, game.past_weather())
     lines = rejoined(printed)
     expect lines.count(it => it.ends_with("FLOWERED.") or it.contains("FLOWERED (Year "))
-      == flowerings(grain)
-    expect lines.count(it => it.contains("a frog")) == spells_as_frog(grain)
+      == ranking.flowerings(grain)
+    expect lines.count(it => it.contains("a frog")) == ranking.spells_as_frog(grain)
     expect printed.all(it => screen.fits([it]))
 
     last = lines[lines.size - 1]
@@ -125,7 +103,7 @@ fn compare_with_chronicle(seed: u64, whim: u64) {
   for at, grain in game.building.ledger.grains {
     told = Chronicle(model.specks[at], skies)
     expect rejoined(career_lines(grain, game.past_weather())) == told.career
-    expect "{honors(grain)}." == told.honors()
+    expect "{ranking.honors(grain)}." == told.honors()
     expect unwrapped(summary(grain, 99)) == told.summary()
   }
 }

@@ -1,6 +1,7 @@
 // The report that ends the decade.
 import ./biography
 import ./game { Game }
+import ./ranking
 import ./report
 import ./rival
 import ./screen { Lines }
@@ -43,10 +44,10 @@ fn verdict(count: Size, par: Size) -> Str {
 
 fn roll_of_honor(game: Game, room: Int) -> Lines {
   grains = game.building.ledger.grains
-  best = biography.most_distinguished(grains) else panic("dust lands in every Great Rains")
+  best = ranking.most_distinguished(grains) else panic("dust lands in every Great Rains")
   opening: Lines = [
     screen.heading("Your most distinguished grain", "no. {best + 1}"),
-    "{biography.honors(grains[best])}.",
+    "{ranking.honors(grains[best])}.",
   ]
 
   opening + biography.summary(grains[best], room - opening.size)

@@ -1,5 +1,6 @@
 import ./chronicle { Chronicle }
 import ./plays { play_restlessly, play_both }
+import ./ranking
 import ./reading { unwrapped }
 import ./tree { Flat }
 import ./weather
@@ -16,7 +17,7 @@ fn after_the_news(lines: [Text]) -> [Text] {
 test "the final report has the count, and the record of the grain that flowered most" {
   game = rival.play(u64.max_value())
   lines = final_report(game)
-  most = game.building.ledger.grains.map(grain => biography.flowerings(grain)).max()
+  most = game.building.ledger.grains.map(grain => ranking.flowerings(grain)).max()
 
   expect screen.fits(lines)
   expect lines[0].ends_with(" {game.flowerings.size} flowerings ==")

@@ -1,7 +1,7 @@
 // The list of the grains in a flat, which answers `grain J`.
-import ./biography
 import ./building { Building }
 import ./ledger { Grain, Place }
+import ./ranking
 import ./screen { Lines }
 import ./tree { Flat }
 
@@ -23,9 +23,9 @@ spec fn goes_before(grains: [Grain], one: Int, other: Int) -> Bool {
   0 <= one < grains.size
     and 0 <= other < grains.size
     and if one < other {
-      not biography.outranks(grains[other], grains[one])
+      not ranking.outranks(grains[other], grains[one])
     } else {
-      biography.outranks(grains[one], grains[other])
+      ranking.outranks(grains[one], grains[other])
     }
 }
 
@@ -60,7 +60,7 @@ fn ranked(building: Building, flat: Flat) -> List<Size> {
 
   // The sort is stable, so ties go to the earlier arrival.
   found.sort_with((one, other) => {
-    biography.distinction(grains[one]) > biography.distinction(grains[other])
+    ranking.distinction(grains[one]) > ranking.distinction(grains[other])
   })
 
   found
@@ -77,7 +77,7 @@ fn row(number: Int, grain: Grain) -> Text {
     :sahara | :frog | :ground => panic("the grain is in a flat")
   }
 
-  "No. {number}, {whereabouts}: {biography.honors(grain)}."
+  "No. {number}, {whereabouts}: {ranking.honors(grain)}."
 }
 
 // A page has a heading, and a line that says what to type for more. The last page needs no such

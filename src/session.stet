@@ -6,6 +6,7 @@ import ./commands { Command }
 import ./game { Game }
 import ./handbook
 import ./ledger
+import ./ranking
 import ./report
 import ./roster
 import ./screen { Lines }
@@ -66,7 +67,7 @@ spec fn shows_record(reply: Lines, game: Game, at: Int, page: Int) -> Bool {
 spec fn shows_grain_asked_for(command: Command, game: Game, reply: Lines) -> Bool {
   match command {
     :grain(number, page) => shows_record(reply, game, number - 1, page)
-    :best_grain => if biography.most_distinguished(game.building.ledger.grains) is some(best) {
+    :best_grain => if ranking.most_distinguished(game.building.ledger.grains) is some(best) {
       shows_record(reply, game, best, 1)
     }
     :grains_in(flat, page) => if roster.page(game.building, flat, page) returns lines {
@@ -137,7 +138,7 @@ fn Session.obey(edit self, command: Command) -> Lines {
       survey.page(@game.building, forecast, rain, grains)
     }
     :best_grain => {
-      best = biography.most_distinguished(@game.building.ledger.grains) else return [no_dust_yet]
+      best = ranking.most_distinguished(@game.building.ledger.grains) else return [no_dust_yet]
       @service_record(best + 1, 1)
     }
     :grain(number, page) => @service_record(number, page)
