@@ -1,6 +1,6 @@
 // A grain's service record, told from its entries in the ledger. The weather only adds how long its
 // crossing took.
-import ./ledger { Entry, Event, Grain, Mishap }
+import ./ledger { Entry, Event, Grain, Mishap, Tenancy }
 import ./screen { Lines }
 import ./weather { Weather }
 import ./ranking
@@ -15,13 +15,12 @@ pub fn career(grain: Grain, past: [Weather]) -> List<Posting> {
   var postings = List<Posting>()
   postings.push(headed("Long ago", "A diatom. Then lake bed, in Chad, for some 6,000 years."))
   for at, entry in grain.record {
-    later = grain.record[at + 1..]
     text = match entry.event {
       :landed(flat) =>
         "Crossed the Atlantic in {past[entry.season].crossing_days} days. Landed on {flat.letter}."
       :absorbed(flat, species) =>
-        "{capitalized(species.title)} in {flat.letter}{rest_of_tenancy(entry.season, later)}"
-      :swallowed(_) => spell_as_frog(later)
+        "{capitalized(species.title)} in {flat.letter}{rest_of_tenancy(grain.tenancy(at))}"
+      :swallowed(_) => spell_as_frog(grain.record[at + 1..])
       else => continue
     }
 
@@ -51,27 +50,24 @@ fn headed(when: Str, text: Str) -> Posting { screen.paragraph(text, when.pad_end
 
 fn capitalized(title: Str) -> Text { title[..1].upper_ascii() + title[1..] }
 
-// The grain was absorbed in the season `began`, and `later` has the entries that follow that one.
-fn rest_of_tenancy(began: Size, later: [Entry]) -> Text {
+fn rest_of_tenancy(tenancy: Tenancy) -> Text {
   var moved = ""
-  for entry in later {
-    ending = match entry.event {
-      :carried(_, to, _) => {
-        moved += if moved.is_empty() { ", later in {to.letter}" } else { ", then {to.letter}" }
-        continue
-      }
-      :flowered(_, _) => "FLOWERED"
-      :leaked(_, _) => "Leaked"
-      :dropped(_, _, why) => mishap_name(why)
-      :swallowed(_) => "Eaten"
-      :landed(_) | :washed(_) | :absorbed(_, _) | :returned(_) => panic("the grain is in a tenant")
-    }
-
-    when = if entry.season == began { "" } else { " ({date(entry.season)})" }
-    return "{moved}. {ending}{when}."
+  for flat in tenancy.moves {
+    moved += if moved.is_empty() { ", later in {flat.letter}" } else { ", then {flat.letter}" }
   }
 
-  "{moved}. Still in post."
+  ending = tenancy.ending else return "{moved}. Still in post."
+  how = match ending.event {
+    :flowered(_, _) => "FLOWERED"
+    :leaked(_, _) => "Leaked"
+    :dropped(_, _, why) => mishap_name(why)
+    :swallowed(_) => "Eaten"
+    :landed(_) | :washed(_) | :absorbed(_, _) | :carried(_, _, _) | :returned(_) =>
+      panic("the grain is leaving a tenant")
+  }
+
+  when = if ending.season == tenancy.began { "" } else { " ({date(ending.season)})" }
+  "{moved}. {how}{when}."
 }
 
 table mishap_name(mishap: Mishap) -> Str {
@@ -161,7 +157,7 @@ pub fn summary(grain: Grain, room: Int) -> Lines {
 fn years_of_service(grain: Grain) -> Map<Int, List<Text>> {
   var years = Map<Int, List<Text>>()
   for at, entry in grain.record {
-    posting = in_brief(entry, grain.record[at + 1..]) else continue
+    posting = in_brief(grain, at) else continue
     years.get_or_insert(weather.year(entry.season), []).push(posting)
   }
 
@@ -173,20 +169,21 @@ fn years_of_service(grain: Grain) -> Map<Int, List<Text>> {
   years
 }
 
-fn in_brief(entry: Entry, later: [Entry]) -> Text? {
-  match entry.event {
+// Returns none unless the entry at this position begins a posting.
+fn in_brief(grain: Grain, at: Size) -> Text? {
+  match grain.record[at].event {
     :landed(_) => "Atlantic crossing"
-    :absorbed(_, species) => species.name + flowering_in_brief(entry.season, later)
-    :swallowed(_) => if later.is_empty() { "currently a frog" } else { "briefly a frog" }
+    :absorbed(_, species) => species.name + flowering_in_brief(grain.tenancy(at))
+    :swallowed(_) => if at + 1 == grain.record.size { "currently a frog" } else { "briefly a frog" }
     else => none
   }
 }
 
 // Returns no text unless the tenancy ended in a flowering.
-fn flowering_in_brief(began: Size, later: [Entry]) -> Text {
-  ending = later.first_where(it => it.event is not :carried(_, _, _)) else return ""
+fn flowering_in_brief(tenancy: Tenancy) -> Text {
+  ending = tenancy.ending else return ""
   if ending.event is not :flowered(_, _) { return "" }
 
   year = weather.year(ending.season)
-  if year == weather.year(began) { " (flowered)" } else { " (flowered in year {year})" }
+  if year == weather.year(tenancy.began) { " (flowered)" } else { " (flowered in year {year})" }
 }

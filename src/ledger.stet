@@ -78,6 +78,27 @@ pub type Grain { pub readonly record: List<Entry> }
 
 pub fn Grain.place(self) -> Place { @record[@record.size - 1].event.destination() }
 
+// A grain's stay in one tenant.
+pub data Tenancy {
+  began: Size,
+  moves: List<Flat>,  // each flat that the tenant carried it to
+  ending: Entry?,     // none while the tenant still has it
+}
+
+// Returns the tenancy that begins with the entry at this position in the record.
+pub fn Grain.tenancy(self, at: Size) -> Tenancy {
+  require @record[at].event is :absorbed(_, _)
+
+  began = @record[at].season
+  var moves = List<Flat>()
+  for entry in @record[at + 1..] {
+    :carried(_, to, _) = entry.event else return Tenancy { began, moves, ending: entry }
+    moves.push(to)
+  }
+
+  Tenancy { began, moves, ending: none }
+}
+
 // A grain's number is its position in `grains`, plus one.
 pub type Ledger { pub readonly grains: List<Grain> = [], pub readonly season: Size = 0 }
   // No grain is struck off, and no entry is ever changed.
