@@ -1,12 +1,13 @@
 import ./chronicle { Chronicle }
 import ./game { orders_a_season }
-import ./grains { grain_with, in_a_flower, in_the_frog }
-import ./ledger { Ledger }
+import ./grains { grain_with, in_the_frog }
+import ./ledger { Event, Ledger }
 import ./model
 import ./plays { play_restlessly, play_both }
 import ./ranking
 import ./reading { rejoined, unwrapped }
 import ./species { Species }
+import ./summary
 import ./tree { Flat }
 
 fn career_lines(grain: Grain, past: [Weather]) -> Lines { career(grain, past).join([]) }
@@ -40,20 +41,20 @@ test "a career is told a posting at a time" {
     "                      First Rains).",
     "Year 4, Great Rains   Reached the ground, and retired from public life.",
   ]
-  expect summary(grain, 5) == [
+  expect summary.by_year(grain, 5) == [
     "Long ago  lake bed",
     "Year 1    Atlantic crossing, moss, diva (flowered in year 2)",
     "Year 2    tank, briefly a frog",
     "Year 3    moss",
     "Year 4    the ground",
   ]
-  expect summary(grain, 4) == [
+  expect summary.by_year(grain, 4) == [
     "Long ago  lake bed",
     "Year 1    Atlantic crossing, moss, diva (flowered in year 2)",
     "...       (and so on: see the full record)",
     "Year 4    the ground",
   ]
-  expect summary(grain, 3)
+  expect summary.by_year(grain, 3)
     == ["Long ago  lake bed", "...       (and so on: see the full record)", "Year 4    the ground"]
 }
 
@@ -92,11 +93,6 @@ test "a long record is split into pages that fit, with nothing left out" {
   expect first[3..first.size - 1] + second[3..] == career_lines(grain, past)
 }
 
-test "a grain that ends the decade in the frog is still a frog" {
-  expect summary(grain_with(in_the_frog), 3)
-    == ["Long ago  lake bed", "Year 1    Atlantic crossing, tank, currently a frog"]
-}
-
 fn compare_with_chronicle(seed: u64, whim: u64) {
   (game, model) = play_both(seed, whim, (_, _) => {})
   skies = weather.decade(seed)
@@ -104,7 +100,7 @@ fn compare_with_chronicle(seed: u64, whim: u64) {
     told = Chronicle(model.specks[at], skies)
     expect rejoined(career_lines(grain, game.past_weather())) == told.career
     expect "{ranking.honors(grain)}." == told.honors()
-    expect unwrapped(summary(grain, 99)) == told.summary()
+    expect unwrapped(summary.by_year(grain, 99)) == told.summary()
   }
 }
 
@@ -123,48 +119,6 @@ test "the longest posting with one move fits the screen" {
   grain =
     grain_with([:absorbed(:a, species), :carried(:a, :k, species), :dropped(:k, species, mishap)])
   expect screen.fits(career_lines(grain, weather.decade(7)))
-}
-
-// What a grain on A can do in a season, and be back there for the next.
-type Outing = rest | lodge | flower | frog
-
-fn Outing.events(self) -> List<Event> {
-  match self {
-    :rest => []
-    :lodge => [:absorbed(:a, :moss), :dropped(:a, :moss, :pruned)]
-    :flower =>
-      in_a_flower + [:absorbed(:e, :moss), :carried(:e, :a, :moss), :dropped(:a, :moss, :pruned)]
-    :frog => in_the_frog + [:returned(:a)]
-  }
-}
-
-test "a summary tells each year whole, or says that it's left out" (outings: [Outing; 40]) {
-  var ledger = Ledger()
-  ledger.land(:a)
-  for outing in outings {
-    for event in outing.events() { ledger.post(event, 1) }
-    ledger.close_season()
-  }
-
-  whole = summary(ledger.grains[0], 99)
-  years = rejoined(whole)
-  for room in 3..=whole.size {
-    lines = summary(ledger.grains[0], room)
-    expect lines.size <= room
-    if room == whole.size {
-      expect lines == whole
-      continue
-    }
-
-    told = rejoined(lines)
-    gap = told.find("...       (and so on: see the full record)")
-      else panic("something is left out")
-    ending = told[gap + 1..]
-    expect told[..gap] == years[..gap] and ending == years.last_items(ending.size)
-
-    // No year takes more than two lines, so there's no excuse for wasting two, or losing the end.
-    expect lines.size >= room - 1 and (room == 3 or not ending.is_empty())
-  }
 }
 
 test "a record names every flat where a tenant had the grain, in order" (moves: List<Flat>) {
@@ -198,9 +152,9 @@ fn flowering_dates(career: Lines) -> List<Text> {
 }
 
 // The same for a reader of the summary, which has only years.
-fn flowering_years(summary: Lines) -> List<Int> {
+fn flowering_years(lines: Lines) -> List<Int> {
   var years = List<Int>()
-  for row in rejoined(summary) {
+  for row in rejoined(lines) {
     for rest in row.split_text("(flowered").list()[1..] {
       year = rest.cut(')').0.strip_prefix(" in year ") else row["Year".size..10].trim()
       years.push(year.to_int() else panic("a year is a number"))
@@ -226,7 +180,7 @@ test "records and summaries date each flowering as the season's news did" (seed:
       .flat_map(grain => flowering_dates(career_lines(grain, game.past_weather())))
       .sorted()
     == spent.map(season => chronicle.date(season)).sorted()
-  expect grains.flat_map(grain => flowering_years(summary(grain, 99))).sorted()
+  expect grains.flat_map(grain => flowering_years(summary.by_year(grain, 99))).sorted()
     == spent.map(season => season / 4 + 1)
 }
 

@@ -1,11 +1,11 @@
 // The report that ends the decade.
-import ./biography
 import ./game { Game }
 import ./ranking
 import ./report
 import ./rival
 import ./screen { Lines }
 import ./species { Species }
+import ./summary
 
 pub fn final_report(game: Game) -> Lines {
   claim result.size <= 23
@@ -50,5 +50,5 @@ fn roll_of_honor(game: Game, room: Int) -> Lines {
     "{ranking.honors(grains[best])}.",
   ]
 
-  opening + biography.summary(grains[best], room - opening.size)
+  opening + summary.by_year(grains[best], room - opening.size)
 }
