@@ -1,9 +1,10 @@
 // A grain's service record, told from its entries in the ledger. The weather only adds how long its
 // crossing took.
 import ./ledger { Entry, Grain, Mishap, Tenancy }
+import ./paging
+import ./ranking
 import ./screen { Lines }
 import ./weather { Weather }
-import ./ranking
 
 const date_width = 22
 
@@ -85,47 +86,21 @@ fn spell_as_frog(later: [Entry]) -> Text {
   "Briefly a frog. Set down in the crown, on {flat.letter}."
 }
 
-const page_height = screen.height - 4
+// Each page begins with a heading, the grain's honors and a blank line.
+const header_height = 3
+const room_for_postings = screen.height - header_height - paging.footer_height
 
-fn lines_of(postings: [Posting]) -> Lines { postings.flat_map(posting => posting) }
-
-// A posting that doesn't fit on the rest of a page begins the next. Each fits on a page by itself,
-// even one whose tenant was moved by every order of the decade.
-fn paginate(postings: [Posting]) -> List<List<Posting>> {
-  require postings.all(posting => posting.size <= page_height)
-
-  // Read in order, the pages give every posting once and whole.
-  claim result.flat_map(it => it) == postings
-  claim every one in result { lines_of(one).size <= page_height }
-
-  var full = List<List<Posting>>(), current = List<Posting>()
-  for posting in postings {
-    if lines_of(current).size + posting.size > page_height {
-      full.push(current)
-      current = []
-    }
-
-    current.push(posting)
-  }
-
-  full + [current]
-}
-
-// Returns none if the record has no such page. Grains and pages are numbered from 1.
+// Returns none if the record has no such page. Grains are numbered from 1.
 pub fn page(number: Int, grain: Grain, past: [Weather], page_number: Int) -> Lines? {
   claim if result is some(shown) { shown.size <= 23 }
 
-  pages = paginate(career(grain, past))
+  // A posting fits on a page by itself, even if its tenant was moved by every order of the decade.
+  pages = paging.paginate(career(grain, past), room_for_postings)
   last_page = pages.size
   if not (1 <= page_number <= last_page) { return none }
 
   heading = screen.heading("Service record of grain {number}", "page {page_number} of {last_page}")
-  shown = lines_of(pages[page_number - 1])
-  more: Lines = if page_number < last_page {
-    ["Type grain {number} {page_number + 1} for more."]
-  } else {
-    []
-  }
-
-  [heading, "{ranking.honors(grain)}.", ""] + shown + more
+  [heading, "{ranking.honors(grain)}.", ""]
+    + paging.lines_of(pages[page_number - 1])
+    + paging.footer("{number}", page_number, last_page)
 }

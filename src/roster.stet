@@ -1,6 +1,7 @@
 // The list of the grains in a flat, which answers `grain J`.
 import ./building { Building }
 import ./ledger { Grain, Place }
+import ./paging
 import ./ranking
 import ./screen { Lines }
 import ./tree { Flat }
@@ -10,6 +11,13 @@ fn is_in(place: Place, flat: Flat) -> Bool {
     :loose(here) | :tenant(here, _) => here == flat
     :sahara | :frog | :ground => false
   }
+}
+
+pub fn is_empty(building: Building, flat: Flat) -> Bool {
+  claim result == (building.held(flat) + building.loose(flat) == 0)
+
+  // The latest arrivals are the likeliest to be still in the tree.
+  building.ledger.grains.find_last_where(grain => is_in(grain.place(), flat)) is none
 }
 
 // Whether the grain is loose in the flat, or in the tenant who really lives there.
@@ -80,30 +88,26 @@ fn row(number: Int, grain: Grain) -> Text {
   "No. {number}, {whereabouts}: {ranking.honors(grain)}."
 }
 
-// A page has a heading, and a line that says what to type for more. The last page needs no such
-// line, and so has room for one more grain.
-const grains_a_page = screen.height - 2
+// Each page begins with a heading. The last has no footer, and so has room for one more grain.
+const header_height = 1
+const grains_a_page = screen.height - header_height - paging.footer_height
 
-// Pages are numbered from 1.
-pub fn page(building: Building, flat: Flat, page_number: Int) -> Lines {
-  claim result.size <= 23
+// Returns none if the list has no such page. A flat with no grains has no pages.
+pub fn page(building: Building, flat: Flat, page_number: Int) -> Lines? {
+  claim if result is some(shown) { shown.size <= 23 }
 
   // The heading's count agrees with the tree.
   spec count = building.held(flat) + building.loose(flat)
-  claim if count > 0 and (page_number == 1 or result.size > 1) {
-    result.first() == heading(flat, count)
-  }
+  claim if result is some(shown) { shown.first() == heading(flat, count) }
+  claim if page_number == 1 { (result is none) == (count == 0) }
 
   listed = ranked(building, flat)
-  if listed.is_empty() { return ["There are no grains in {flat.letter}."] }
+  last_page = max(1, (listed.size - paging.footer_height).ceil_div(grains_a_page))
+  if listed.is_empty() or not (1 <= page_number <= last_page) { return none }
 
-  last_page = max(1, (listed.size - 1).ceil_div(grains_a_page))
-  if not (1 <= page_number <= last_page) { return ["That flat's list has no such page."] }
-
-  top: Lines = [heading(flat, listed.size)]
   rest = listed[(page_number - 1) * grains_a_page..]
-  rows = rest.map(at => row(at + 1, building.ledger.grains[at]))
-  if page_number == last_page { return top + rows }
-
-  top + rows[..grains_a_page] + ["Type grain {flat.letter} {page_number + 1} for more."]
+  on_page = if page_number == last_page { rest } else { rest[..grains_a_page] }
+  [heading(flat, listed.size)]
+    + on_page.map(at => row(at + 1, building.ledger.grains[at]))
+    + paging.footer(flat.letter, page_number, last_page)
 }

@@ -119,24 +119,23 @@ test "a list of 23 grains goes on to a second page" {
 }
 
 // Reads the first page, and then each that the one before says to type. Returns the heading, which
-// they have to share, and all their rows.
-fn whole_list(building: Building, flat: Flat) -> Lines {
-  var whole: Lines = [page(building, flat, 1)[0]], number = 1
-  loop {
-    reply = page(building, flat, number)
-    expect screen.fits(reply) and reply[0] == whole[0]
-    whole += reply[1..]
-    number += 1
-    if whole.last() != "Type grain {flat.letter} {number} for more." { break }
+// they have to share, and all their rows. A list with no pages has no heading.
+fn whole_list(building: Building, flat: Flat) -> (Text?, Lines) {
+  first_heading = page(building, flat, 1).map(lines => copy lines[0])
+  var rows = Lines(), number = 1
+  while page(building, flat, number) is some(reply) {
+    expect screen.fits(reply) and reply[0] == first_heading
+    rows += reply[1..]
+    if rows.last() != "Type grain {flat.letter} {number + 1} for more." { break }
 
     // A page is only turned when it's full, and for more than its last line could have held.
-    expect reply.size == 23 and page(building, flat, number).size > 2
-    _ = whole.pop()
+    number += 1
+    expect reply.size == 23 and page(building, flat, number) is some(next) and next.size > 2
+    _ = rows.pop()
   }
 
-  beyond: Lines = if whole.size == 1 { whole } else { ["That flat's list has no such page."] }
-  expect page(building, flat, number) == beyond
-  whole
+  expect page(building, flat, number + 1) is none
+  (first_heading, rows)
 }
 
 test "however many grains a flat has, its pages fit and give each once" {
@@ -144,7 +143,7 @@ test "however many grains a flat has, its pages fit and give each once" {
   var building = Building()
   _ = building.pass_season(:drought, List.filled(count, Flat.b), :a)
 
-  expect whole_list(building, :b)[1..]
+  expect whole_list(building, :b).1
     == List.filled_by(count, at => "No. {at + 1}, loose: 0 flowerings, 0 tenancies.")
 }
 
@@ -157,15 +156,16 @@ test "every list is the model's, and its count is the tree's" (seed: u64, whim: 
   skies = weather.decade(seed)
   _ = play_both(seed, whim, (game, model) => {
     for flat in Flat.all {
-      whole = whole_list(game.building, flat)
-      expect whole[1..] == chronicle.grains_in(model, flat, skies)
+      (top, rows) = whole_list(game.building, flat)
+      expect rows == chronicle.grains_in(model, flat, skies)
 
       count = grains_shown(report.cell(game.building, flat))
       if count == 0 {
-        expect whole == ["There are no grains in {flat.letter}."]
+        expect top is none
       } else {
-        expect whole[0].starts_with("== GRAINS IN FLAT {flat.letter} =")
-        expect whole[0].ends_with("= {count.with_noun("grain")} ==")
+        expect top is some(line)
+          and line.starts_with("== GRAINS IN FLAT {flat.letter} =")
+          and line.ends_with("= {count.with_noun("grain")} ==")
       }
     }
   })

@@ -11,6 +11,7 @@ import ./report
 import ./roster
 import ./screen { Lines }
 import ./survey
+import ./tree { Flat }
 
 pub type Session {
   game: Game,
@@ -62,6 +63,15 @@ spec fn shows_record(reply: Lines, game: Game, at: Int, page: Int) -> Bool {
   }
 }
 
+// Whether the reply is this page of the flat's list, or truly says why there's none.
+spec fn shows_list(reply: Lines, game: Game, flat: Flat, page: Int) -> Bool {
+  if game.building.held(flat) + game.building.loose(flat) == 0 {
+    reply == [no_grains_in(flat)]
+  } else if roster.page(game.building, flat, page) returns found {
+    reply == (found else [list_has_no_such_page])
+  }
+}
+
 // The player is shown the grain that was asked for, or with no number, the most distinguished, or
 // with a letter, that flat's grains as they are now.
 spec fn shows_grain_asked_for(command: Command, game: Game, reply: Lines) -> Bool {
@@ -70,9 +80,7 @@ spec fn shows_grain_asked_for(command: Command, game: Game, reply: Lines) -> Boo
     :best_grain => if ranking.most_distinguished(game.building.ledger.grains) is some(best) {
       shows_record(reply, game, best, 1)
     }
-    :grains_in(flat, page) => if roster.page(game.building, flat, page) returns lines {
-      reply == lines
-    }
+    :grains_in(flat, page) => shows_list(reply, game, flat, page)
     else => true
   }
 }
@@ -142,7 +150,7 @@ fn Session.obey(edit self, command: Command) -> Lines {
       @service_record(best + 1, 1)
     }
     :grain(number, page) => @service_record(number, page)
-    :grains_in(flat, page) => roster.page(@game.building, flat, page)
+    :grains_in(flat, page) => @list_of_grains(flat, page)
     :help => @notice()
     :rules => handbook.rules()
     :species => handbook.applicants()
@@ -182,4 +190,14 @@ fn Session.service_record(self, number: Int, page: Int) -> Lines {
 
   biography.page(number, grains[number - 1], @game.past_weather(), page)
     else ["That grain's record has no such page."]
+}
+
+fn no_grains_in(flat: Flat) -> Text { "There are no grains in {flat.letter}." }
+
+const list_has_no_such_page = "That flat's list has no such page."
+
+fn Session.list_of_grains(self, flat: Flat, page: Int) -> Lines {
+  if roster.is_empty(@game.building, flat) { return [no_grains_in(flat)] }
+
+  roster.page(@game.building, flat, page) else [list_has_no_such_page]
 }

@@ -340,6 +340,28 @@ test "a posting that would be cut by the end of a page goes whole on the next" {
   ]
 }
 
+// ---- A flat's list, whose pages are tested in roster.tests ----
+
+test "a list says when its flat has no grains, or its pages have run out" (seed: u64, whim: u64) {
+  _ = play_both(seed, whim, (game, model) => {
+    var session = Session { game }
+    for flat in Flat.all {
+      var page = 1
+      while session.answer("grain {flat.letter} {page}").any(it => it.ends_with(" for more.")) {
+        page += 1
+      }
+
+      beyond = session.answer("grain {flat.letter} {page + 1}")
+      if model.count(:loose(flat)) + model.count(:held(flat)) == 0 {
+        expect beyond == ["There are no grains in {flat.letter}."]
+        expect session.answer("grain {flat.letter}") == beyond
+      } else {
+        expect beyond == ["That flat's list has no such page."]
+      }
+    }
+  })
+}
+
 // ---- The final report ----
 
 test "the final report begins with the fortieth season's rain, and look repeats it" {
