@@ -1,6 +1,7 @@
 // Who lives where, and what the superintendent may do about it.
 part season
 
+import ./flowering { Terms }
 import ./ledger { Entry, Event, Ledger, Mishap }
 import ./species { Species }
 import ./tree { Flat }
@@ -45,9 +46,9 @@ pub fn Building.held(self, flat: Flat) -> Size {
   @ledger.count(:tenant(flat, tenant.species))
 }
 
-// Nothing flowers beneath an overgrown neighbor.
-pub fn Building.is_shaded(self, flat: Flat) -> Bool {
-  flat.above().any(upper => @tenant(upper) is some(tenant) and tenant.is_overgrown())
+// The terms on which a species could flower in the flat, with the neighbors as they are now.
+pub fn Building.flowering_terms(self, species: Species, flat: Flat) -> Terms {
+  flowering.terms(species, flat, upper => @tenant(upper))
 }
 
 pub spec fn Building.makes_sense(self, order: Order) -> Bool {

@@ -162,7 +162,7 @@ fn with_old_moss(meals: Size) -> Building {
 }
 
 test "after ten meals a tenant shades the flat below, until it's pruned" {
-  expect not with_old_moss(9).is_shaded(:e)
+  expect with_old_moss(9).flowering_terms(:diva, :e) == :costs(4)
 
   var building = with_old_moss(10)
   building.lodge(:diva, :e, 4)

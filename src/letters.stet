@@ -90,12 +90,15 @@ table topic_of(fortune: Fortune) -> Topic {
 fn grievance(game: Game, flat: Flat, tenant: Tenant) -> Topic {
   if tenant.is_about_to_leave() { return :hungry }
   if tenant.is_overgrown() { return :overgrown }
-  if tenant.species.bloom() is some(bloom) {
-    if not bloom.suits(flat.floor) { return :wrong_light }
-    if game.building.is_shaded(flat) { return :shaded }
+  match game.building.flowering_terms(tenant.species, flat) {
+    :wrong_light => :wrong_light
+    :shaded => :shaded
+    :never_flowers | :costs(_) => if game.past_weather().last()?.rain == :drought {
+      :drought
+    } else {
+      :sundry
+    }
   }
-
-  if game.past_weather().last()?.rain == :drought { :drought } else { :sundry }
 }
 
 fn wordings(species: Species, topic: Topic) -> List<Text> {

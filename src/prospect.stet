@@ -2,6 +2,7 @@
 //
 // Nothing here is given a game or a seed, so it can't know what weather is really coming.
 import ./building { Building, Fortune, Incident, Tenant }
+import ./flowering
 import ./ledger { Entry, Event }
 import ./tree { Flat }
 import ./weather { Rain, Side }
@@ -87,19 +88,17 @@ fn Prospect.befalls(self, flat: Flat, fortune: Fortune) -> Bool {
 // Why a tenant who would remain, and is of a kind that flowers, wouldn't.
 fn Prospect.obstacle(self, flat: Flat) -> Note? {
   tenant = try @later.tenant(flat)
-  bloom = try tenant.species.bloom()
   if @befalls(flat, :flowered) { return none }
-  if not bloom.suits(flat.floor) { return :wrong_light }
-  if @is_shaded_at_flowering(flat) { return :shaded }
-  :needs(bloom.cost - @later.held(flat))
+  match flowering.terms(tenant.species, flat, upper => @tenant_at_flowering(upper)) {
+    :never_flowers => none
+    :wrong_light => :wrong_light
+    :shaded => :shaded
+    :costs(grains) => :needs(grains - @later.held(flat))
+  }
 }
 
 // Flowers come after a storm has torn tenants off, but before any have grown or been starved out.
-// So neither the earlier building nor the later one has the right shade.
-fn Prospect.is_shaded_at_flowering(self, flat: Flat) -> Bool {
-  flat.above().any(upper => {
-    @earlier.tenant(upper) is some(tenant)
-      and tenant.is_overgrown()
-      and not @befalls(upper, :torn_off)
-  })
+// So neither the earlier building nor the later one has the right tenants.
+fn Prospect.tenant_at_flowering(self, flat: Flat) -> Tenant? {
+  if @befalls(flat, :torn_off) { none } else { @earlier.tenant(flat) }
 }

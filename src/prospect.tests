@@ -38,7 +38,7 @@ fn beneath_a_wisp(meals: Size, fasts: Size, rain: Rain, grains: Size) -> Prospec
 test "a neighbor who only becomes overgrown this season casts no shade yet" {
   outcome = beneath_a_wisp(9, 0, :drought, 1)
 
-  expect outcome.later.is_shaded(:e)
+  expect outcome.later.flowering_terms(:diva, :e) == :shaded
   expect outcome.notes(:e) == [:needs(4)]
 }
 

@@ -1,5 +1,6 @@
 // The report that opens each season.
 import ./building { Building, Fortune, Incident, Order }
+import ./flowering
 import ./game { Game }
 import ./letters
 import ./screen { Lines }
@@ -95,7 +96,7 @@ pub fn cell(building: Building, flat: Flat) -> Text {
     if tenant.is_overgrown() { text += "#" }
     if tenant.is_about_to_leave() { text += "!" }
     text += " {building.held(flat)}"
-    if tenant.species.bloom() is some(bloom) and bloom.suits(flat.floor) { text += "/{bloom.cost}" }
+    if flowering.unshaded_terms(tenant.species, flat) is :costs(grains) { text += "/{grains}" }
   } else {
     text += "(vacant)"
   }
@@ -163,7 +164,7 @@ fn moving_notice(earlier: Building, from: Flat, to: Flat) -> Text {
 }
 
 fn light_warning(species: Species, flat: Flat) -> Str {
-  if species.bloom() is some(bloom) and not bloom.suits(flat.floor) {
+  if flowering.unshaded_terms(species, flat) == :wrong_light {
     " It won't flower in that light."
   } else {
     ""

@@ -219,11 +219,8 @@ fn Building.flower_or_leak(edit self, flat: Flat, rain: Rain, edit incidents: Li
   claim weathered(old @ledger, @ledger, rain)
 
   Tenant { species, .. } = @tenant(flat) else return
-  if species.bloom() is some(bloom)
-      and bloom.suits(flat.floor)
-      and not @is_shaded(flat)
-      and @held(flat) >= bloom.cost {
-    @ledger.post(:flowered(flat, species), bloom.cost)
+  if @flowering_terms(species, flat) is :costs(grains) and @held(flat) >= grains {
+    @ledger.post(:flowered(flat, species), grains)
     incidents.push(Incident { flat, species, fortune: :flowered })
   } else if rain.is_moderate() {
     @ledger.post(:leaked(flat, species), @held(flat) / leaks_one_in)
