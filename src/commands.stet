@@ -47,19 +47,8 @@ pub fn parse(line: Str) -> Command {
     ["undo" | "u"] => :undo
     ["next" | "n"] => :next
     ["look" | "l"] | [] => :look
-    ["if" | "i"] => :survey(none, none)
-    ["if" | "i", rain] if rain[0].is_letter() => :survey(parse_rain(rain), none)
-    ["if" | "i", grains] => :survey(none, parse_dust(grains))
-    ["if" | "i", rain, grains] if rain[0].is_letter() =>
-      :survey(parse_rain(rain), parse_dust(grains))
-    ["if" | "i", ..] => fail Mistake.survey_usage
-    ["grain" | "g"] => :best_grain
-    ["grain" | "g", flat] if is_one_letter(flat) => :grains_in(parse_flat(flat), 1)
-    ["grain" | "g", flat, page] if is_one_letter(flat) =>
-      :grains_in(parse_flat(flat), parse_number(page))
-    ["grain" | "g", number] => :grain(parse_number(number), 1)
-    ["grain" | "g", number, page] => :grain(parse_number(number), parse_number(page))
-    ["grain" | "g", ..] => fail Mistake.grain_usage
+    ["if" | "i", ..] => parse_survey(words[1..])
+    ["grain" | "g", ..] => parse_grain(words[1..])
     ["rules" | "r"] => :rules
     ["species" | "s"] => :species
     // These two throw a decade away, so a slip of one letter mustn't reach them.
@@ -69,11 +58,38 @@ pub fn parse(line: Str) -> Command {
   }
 }
 
-fn is_one_letter(word: Str) -> Bool { word.size == 1 and word[0].is_letter() }
-
 fn parse_flat(word: Str) -> Flat { Flat.from_name(word) else fail Mistake.unknown_flat }
 
-fn parse_number(word: Str) -> Int { word.to_int() else fail Mistake.grain_usage }
+// Reads the words after `house`. Too many or too few are pointed out before an unknown name is.
+fn parse_housing(words: [Str]) -> Order {
+  (named, [flat]) = split_off_species(words) else fail Mistake.house_usage
+  species = named else fail Mistake.unknown_species
+  :house(species, parse_flat(flat))
+}
+
+// Returns the species that the words begin by naming, if any, and the words after the name. A full
+// name is looked for first, so that its second word is never taken for the flat.
+fn split_off_species(words: [Str]) -> (Species?, [Str]) {
+  first = words.first() else return (none, words)
+  first_two = words.first_items(2).join(" ")
+  if Species.all.first_where(it => it.title == first_two) is some(species) {
+    return (species, words[2..])
+  }
+
+  (Species.all.first_where(it => it.name.starts_with(first) or it.alias == first), words[1..])
+}
+
+// Reads the words after `if`.
+fn parse_survey(words: [Str]) -> Command {
+  has_rain = words.first() is some(first) and first[0].is_letter()
+  match (has_rain, words) {
+    (false, []) => :survey(none, none)
+    (false, [grains]) => :survey(none, parse_dust(grains))
+    (true, [rain]) => :survey(parse_rain(rain), none)
+    (true, [rain, grains]) => :survey(parse_rain(rain), parse_dust(grains))
+    else => fail Mistake.survey_usage
+  }
+}
 
 // One letter isn't enough, since each begins the names of two rains.
 fn parse_rain(word: Str) -> Rain {
@@ -87,20 +103,19 @@ fn parse_dust(word: Str) -> Size {
   grains
 }
 
-// A full name is looked for first, so that its second word is never taken for the flat.
-fn parse_housing(words: [Str]) -> Order {
-  first_two = words.first_items(2).join(" ")
-  if Species.all.first_where(it => it.title == first_two) is some(species) {
-    [_, _, flat] = words else fail Mistake.house_usage
-    return :house(species, parse_flat(flat))
+// Reads the words after `grain`: a grain's number or a flat's letter, and perhaps a page.
+fn parse_grain(words: [Str]) -> Command {
+  subject = words.first() else return :best_grain
+  if words.size > 2 { fail Mistake.grain_usage }
+
+  page = words.get(1) else "1"
+  if is_one_letter(subject) {
+    :grains_in(parse_flat(subject), parse_grain_or_page_number(page))
+  } else {
+    :grain(parse_grain_or_page_number(subject), parse_grain_or_page_number(page))
   }
-
-  [who, flat] = words else fail Mistake.house_usage
-  :house(parse_species(who), parse_flat(flat))
 }
 
-// The start of a short name is enough. Moss also goes by the whole first word of its full name.
-fn parse_species(word: Str) -> Species {
-  if word == "cushion" { return :moss }
-  Species.all.first_where(it => it.name.starts_with(word)) else fail Mistake.unknown_species
-}
+fn is_one_letter(word: Str) -> Bool { word.size == 1 and word[0].is_letter() }
+
+fn parse_grain_or_page_number(word: Str) -> Int { word.to_int() else fail Mistake.grain_usage }

@@ -1,12 +1,13 @@
 import ./tree { Floor }
 
-// `appetite` is the most grains that a tenant takes up in a season.
-pub table Species | title: Str       | appetite: Size {
-  moss            | "cushion moss"   | 8
-  wisp            | "wisp bromeliad" | 2
-  tank            | "tank bromeliad" | 6
-  diva            | "diva orchid"    | 3
-  jewel           | "jewel orchid"   | 2
+// A case's name is the short name, `title` is the full one, and `alias` is one more word that
+// `house` takes. `appetite` is the most grains that a tenant takes up in a season.
+pub table Species | title: Str       | alias: Str? | appetite: Size {
+  moss            | "cushion moss"   | "cushion"   | 8
+  wisp            | "wisp bromeliad" | none        | 2
+  tank            | "tank bromeliad" | none        | 6
+  diva            | "diva orchid"    | none        | 3
+  jewel           | "jewel orchid"   | none        | 2
 }
 
 // What a species needs to flower: this many grains, and the light of a floor in this range.
