@@ -13,13 +13,6 @@ fn is_in(place: Place, flat: Flat) -> Bool {
   }
 }
 
-pub fn is_empty(building: Building, flat: Flat) -> Bool {
-  claim result == (building.held(flat) + building.loose(flat) == 0)
-
-  // The latest arrivals are the likeliest to be still in the tree.
-  building.ledger.grains.find_last_where(grain => is_in(grain.place(), flat)) is none
-}
-
 // Whether the grain is loose in the flat, or in the tenant who really lives there.
 spec fn is_found_in(building: Building, flat: Flat, grain: Grain) -> Bool {
   grain.place() == :loose(flat)
@@ -38,7 +31,7 @@ spec fn goes_before(grains: [Grain], one: Int, other: Int) -> Bool {
 }
 
 // Returns the positions in the books of the flat's grains, the most distinguished first.
-fn ranked(building: Building, flat: Flat) -> List<Size> {
+pub fn ranked(building: Building, flat: Flat) -> List<Size> {
   claim every at in result {
     at < building.ledger.grains.size and is_found_in(building, flat, building.ledger.grains[at])
   }
@@ -92,16 +85,14 @@ fn row(number: Int, grain: Grain) -> Text {
 const header_height = 1
 const grains_a_page = screen.height - header_height - paging.footer_height
 
-// Returns none if the list has no such page. A flat with no grains has no pages.
-pub fn page(building: Building, flat: Flat, page_number: Int) -> Lines? {
+// Returns none if the list has no such page. `listed` is what `ranked` gives for the flat.
+pub fn page(building: Building, flat: Flat, listed: [Size], page_number: Int) -> Lines? {
+  claim if page_number == 1 { (result is none) == listed.is_empty() }
   claim if result is some(shown) { shown.size <= 23 }
 
-  // The heading's count agrees with the tree.
-  spec count = building.held(flat) + building.loose(flat)
-  claim if result is some(shown) { shown.first() == heading(flat, count) }
-  claim if page_number == 1 { (result is none) == (count == 0) }
+  // Every page's heading counts the whole list.
+  claim if result is some(shown) { shown.first() == heading(flat, listed.size) }
 
-  listed = ranked(building, flat)
   last_page = max(1, (listed.size - paging.footer_height).ceil_div(grains_a_page))
   if listed.is_empty() or not (1 <= page_number <= last_page) { return none }
 

@@ -121,20 +121,21 @@ test "a list of 23 grains goes on to a second page" {
 // Reads the first page, and then each that the one before says to type. Returns the heading, which
 // they have to share, and all their rows. A list with no pages has no heading.
 fn whole_list(building: Building, flat: Flat) -> (Text?, Lines) {
-  first_heading = page(building, flat, 1).map(lines => copy lines[0])
+  listed = ranked(building, flat)
+  first_heading = page(building, flat, listed, 1).map(lines => copy lines[0])
   var rows = Lines(), number = 1
-  while page(building, flat, number) is some(reply) {
+  while page(building, flat, listed, number) is some(reply) {
     expect screen.fits(reply) and reply[0] == first_heading
     rows += reply[1..]
     if rows.last() != "Type grain {flat.letter} {number + 1} for more." { break }
 
     // A page is only turned when it's full, and for more than its last line could have held.
     number += 1
-    expect reply.size == 23 and page(building, flat, number) is some(next) and next.size > 2
+    expect reply.size == 23 and page(building, flat, listed, number) is some(next) and next.size > 2
     _ = rows.pop()
   }
 
-  expect page(building, flat, number + 1) is none
+  expect page(building, flat, listed, number + 1) is none
   (first_heading, rows)
 }
 

@@ -67,7 +67,8 @@ spec fn shows_record(reply: Lines, game: Game, at: Int, page: Int) -> Bool {
 spec fn shows_list(reply: Lines, game: Game, flat: Flat, page: Int) -> Bool {
   if game.building.held(flat) + game.building.loose(flat) == 0 {
     reply == [no_grains_in(flat)]
-  } else if roster.page(game.building, flat, page) returns found {
+  } else if roster.ranked(game.building, flat) returns listed
+      and roster.page(game.building, flat, listed, page) returns found {
     reply == (found else [list_has_no_such_page])
   }
 }
@@ -197,7 +198,8 @@ fn no_grains_in(flat: Flat) -> Text { "There are no grains in {flat.letter}." }
 const list_has_no_such_page = "That flat's list has no such page."
 
 fn Session.list_of_grains(self, flat: Flat, page: Int) -> Lines {
-  if roster.is_empty(@game.building, flat) { return [no_grains_in(flat)] }
+  listed = roster.ranked(@game.building, flat)
+  if listed.is_empty() { return [no_grains_in(flat)] }
 
-  roster.page(@game.building, flat, page) else [list_has_no_such_page]
+  roster.page(@game.building, flat, listed, page) else [list_has_no_such_page]
 }
