@@ -102,5 +102,5 @@ pub fn page(number: Int, grain: Grain, past: [Weather], page_number: Int) -> Lin
   heading = screen.heading("Service record of grain {number}", "page {page_number} of {last_page}")
   [heading, "{ranking.honors(grain)}.", ""]
     + paging.lines_of(pages[page_number - 1])
-    + paging.footer("{number}", page_number, last_page)
+    + paging.footer(number, page_number, last_page)
 }

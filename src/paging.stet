@@ -8,7 +8,7 @@ pub const footer_height = 1
 
 // Says what to type for the next page, if there is one. `subject` is a grain's number or a flat's
 // letter.
-pub fn footer(subject: Str, page_number: Int, last_page: Int) -> Lines {
+pub fn footer<T: Shown>(subject: T, page_number: Int, last_page: Int) -> Lines {
   claim result.size == if page_number < last_page { footer_height } else { 0 }
 
   if page_number < last_page { ["Type grain {subject} {page_number + 1} for more."] } else { [] }
