@@ -1,54 +1,74 @@
 # Notice to All Epiphytes
 
-A terminal game. You are the superintendent of one Amazon tree, whose entire income is Saharan dust
-and whose every leak feeds the tenant below. Each season you read a doubtful forecast, and house,
-move or prune up to three plants. After ten years you get a count of flowerings, and the service
-record of your most distinguished grain:
+This is a terminal game about making a little go a long way. You are the superintendent of one Amazon
+tree, whose tenants are mosses, orchids and bromeliads. Their entire income is dust from the Sahara.
+It lands at the top and rain carries it down, so one tenant's leak is the next one's living. You have
+ten years to get as many flowerings as you can, by having each grain used many times on its way to
+the ground.
 
-    8 flowerings, 9 tenancies, once a frog.
-    Long ago  lake bed
-    Year 1    Atlantic crossing, wisp (flowered), diva (flowered in year 2)
-    Year 2    tank (flowered), tank, briefly a frog, wisp (flowered)
-    Year 3    diva (flowered)
-    Year 4    tank (flowered), tank (flowered), jewel (flowered), the ground
-
-## Playing
+## How to play
 
     stet build     # writes tmp/main
-    tmp/main       # a decade chosen for you
-    tmp/main 7     # the decade with seed 7
+    tmp/main       # plays a decade that's chosen for you
+    tmp/main 2     # plays the decade with seed 2
 
-Type one command on each line. The opening notice lists them all, and `rules` and `species` explain
-the rest. A first season might go:
+Each season you read a doubtful forecast, give up to three orders, and let the season pass. Type one
+command on each line.
 
-    look
-    house moss C
-    house moss D
-    house diva orchid F
-    next
-    grain 1
+| Command | What it does |
+|-|-|
+| `house wisp B` | Moves a new tenant into a flat, and evicts any that's there. |
+| `move K A` | Moves a tenant, or swaps two. Each spills half of its grains. |
+| `prune E` | Cuts a tenant back, so that it casts no shade. It drops its grains. |
+| `undo` | Withdraws the latest of this season's orders. |
+| `next` | Lets the season pass. |
+| `look` | Shows the report again. |
+| `if`, `if storm 8` | Surveys what each rain would do, or a storm with 8 grains of dust. |
+| `grain 12`, `grain` | Shows that grain's service record, or the most distinguished grain's. |
+| `grain E` | Lists the grains in a flat, the most distinguished first. |
+| `help`, `rules`, `species` | Explain the commands, the seasons and the plants. |
+| `retry` | Starts the decade again, in the same weather. |
+| `quit` | Ends the game and tells you its seed. So does Ctrl-D. |
 
-A species can be given by its full name or its short one.
+Only `house`, `move` and `prune` cost an order. Nothing is saved, but a seed always brings the same
+weather. `retry` and `quit` have to be typed in full, since they don't ask first and can't be undone.
 
-Nothing is saved. `retry` starts the same decade again, and so does running it with the same seed.
-Leave by `quit` or Ctrl-D, and the last line gives you that seed.
+## An example
+Run `tmp/main 2`, and give these three orders. Each is acknowledged, and the tree is drawn.
 
-## Asking what the rain would do
-`if`, or `i`, surveys the coming season for free, with the tree as your orders have left it. It
-supposes the forecast's dust, and compares the four rains. Here it is with seed 2, after
-`house tank A`, `house wisp B`, `house jewel F` and ten seasons:
+    house tank A
+    house wisp B
+    house jewel F
 
-    == SURVEY OF THE COMING SEASON =========================== Year 3, Dry Season ==
-    Supposing 1 grain: A 1, B 0, C 0, D 0. The frog leaves 2 more on A.
+Then type `next` ten times. The tenth prints this report. Each flat drips along the lines into the one
+below it, and K drips on the ground.
 
-    Rain      Chance  Flowerings  To ground
-    drought      44%           1          0  Flowered: A.
-    showers      52%           1          0  Flowered: A.
-    downpour      4%           1          8  Flowered: A.
-    storm         0%           0         26  Flushed: A E F H. Torn off: B.
+    == YEAR 3 OF 10, DRY SEASON =================================== 13 flowerings ==
+    Last season: a downpour (not showers). 10 grains landed, 13 reached the ground.
+    Flowered: H.
 
-Name a rain to see each flat, and end with a number from 0 to 50 to suppose that many grains. Two
-letters of a rain are enough. This is `if downpour 8`:
+    crown A tank 3/6        B wisp# 2/3       C (vacant)        D (vacant)
+          +-----------------'                 |                 |
+    bough E diva 2/4 +1                       F jewel 4         G (vacant)
+          |                                   +-----------------'
+    fork  H tank* 2/6 +1                      I (vacant) +2
+          +-----------------------------------'
+    trunk J (vacant) +6
+          |                        1/4 grains held/needed to flower   +2 lying loose
+    foot  K (vacant)               * just flowered   # overgrown   ! about to leave
+
+    Books: 103 landed = 10 loose + 13 in tenants + 2 in frog + 78 on the ground
+
+    B, wisp: "Am catching the wind rather. Bring scissors."
+    E, diva: "I do not perform under somebody's hem. Have upstairs pruned."
+    F, jewel: "It's awfully bright. Might I have the trunk, or the foot?"
+
+    No reply from the Sahara. You enclose a stamped envelope.
+    Forecast: probably showers. About 1 grain, mostly on A and B.
+    3 orders left: house SPECIES FLAT, move FLAT FLAT, prune FLAT. Or next, if, help
+
+The diva in E is shaded by the overgrown wisp in B. Type `prune B`, and then `if downpour 8`, to see
+what a downpour with 8 grains of dust would do now:
 
     == SURVEY OF THE COMING SEASON =========================== Year 3, Dry Season ==
     Supposing 8 grains: A 3, B 3, C 1, D 1. The frog leaves 2 more on A.
@@ -58,13 +78,13 @@ letters of a rain are enough. This is `if downpour 8`:
 
     Flat, afterwards  Eats  Meals  Notes
     A tank* 2/6          5      8  flowers
-    B wisp*# 1/3         2     11  flowers
+    B wisp 2/3           2      1  needs 1 more
     C (vacant)
     D (vacant)
-    E diva 3/4 +9        2      8  leaks 1, shaded
+    E diva* 1/4 +6       3      8  flowers
     F jewel 4            1      8  leaks 1, wrong light
     G (vacant)
-    H tank 1/6 +1        1      9  frog takes 2, needs 5 more
+    H tank 2/6 +4        2      9  frog takes 2, needs 4 more
     I (vacant) +1
     J (vacant)
     K (vacant)
@@ -72,116 +92,68 @@ letters of a rain are enough. This is `if downpour 8`:
     A tenant is overgrown (#) at 10 meals since it was housed or pruned.
 
 Real dust is scattered at random and the frog picks her own perch, so a season may still surprise you.
+Every grain has a service record, and `grain 37` prints that of one in the diva:
 
-## Asking which grains are in a flat
-`grain E`, or `g e`, lists the grains in that flat for free, the most distinguished first. In the same
-game as above:
+    == SERVICE RECORD OF GRAIN 37 =================================== page 1 of 1 ==
+    3 flowerings, 5 tenancies, once a frog.
 
-    == GRAINS IN FLAT E ================================================ 3 grains ==
-    No. 37, in the diva: 3 flowerings, 5 tenancies, once a frog.
-    No. 44, in the diva: 1 flowering, 2 tenancies.
-    No. 74, loose: 0 flowerings, 1 tenancy.
+    Long ago              A diatom. Then lake bed, in Chad, for some 6,000 years.
+    Year 1, First Rains   Crossed the Atlantic in 8 days. Landed on B.
+    Year 1, First Rains   Wisp bromeliad in B. FLOWERED (Year 2, Great Rains).
+    Year 2, Late Rains    Diva orchid in E. FLOWERED.
+    Year 2, Dry Season    Tank bromeliad in H. Eaten (Year 2, First Rains).
+    Year 2, First Rains   Briefly a frog. Set down in the crown, on A.
+    Year 3, Great Rains   Tank bromeliad in A. FLOWERED.
+    Year 3, Late Rains    Diva orchid in E. Still in post.
 
-More than 22 grains don't fit one screen, so they come in pages, and `grain E 2` is the second.
+Type `next` thirty more times, and the last prints the final report. You can do much better than this.
+
+    == TEN YEARS' ACCOUNTS, SEED 2 ================================ 19 flowerings ==
+    Last season: a downpour. 7 grains landed, 7 reached the ground.
+    Flowerings: wisp 10, tank 5, diva 4, jewel 0. The moss abstained.
+    The fig next door, run by the manual in the same weather, had 123.
+    The ground thanks you for your many generous donations.
+    Books: 334 landed = 0 loose + 0 in tenants + 0 in frog + 334 on the ground
+
+    == YOUR MOST DISTINGUISHED GRAIN ===================================== no. 19 ==
+    5 flowerings, 8 tenancies, 3 times a frog.
+    Long ago  lake bed
+    Year 1    Atlantic crossing, tank, briefly a frog, tank (flowered)
+    Year 2    diva (flowered), tank, briefly a frog, wisp (flowered)
+    Year 3    diva (flowered), tank, briefly a frog, tank (flowered)
+    Year 4    the ground
+
+    Type grain for its full record, retry for the same weather again, or quit.
 
 ## What's proved
-The proofs are about the game's state. Reading what you type is only tested, and so is putting the
-state into words, as in the picture of the tree or a service record. The proofs don't rule out a crash.
-
-The books
-- They balance. They have exactly as many grains as the seed's weather has landed so far, and the
-  loose, tenant, frog and ground figures add up to that.
-- A grain's entries in the books start in the Sahara, each starts where the last one ended, and none is
-  ever changed, short of `undo` or `retry`. A grain is wherever its last entry left it, which is never
-  in a tenant who doesn't live there.
+`stet prove --thorough` proves these things of the game's state, for every seed and every way of
+playing. It doesn't prove that the game never crashes.
+- The books balance. They have just the grains that the weather has landed, each in one place.
+- A grain's entries in the books start in the Sahara, have no gaps and end where the grain is. Only
+  `undo` and `retry` take any back.
 - A grain never climbs or skips a floor unless the frog or a moved tenant carries it, and it never
-  leaves the ground. A tenant carries grains only on a move order, and only between the two flats
-  that it names. The frog sets grains down only in the crown, where that season's weather says.
-
-Orders
-- An order is refused if you have none left, if the decade is over, or if it would house a species where
-  it already lives, move or prune nobody, or move a tenant to its own flat. Any other is accepted.
-- A refused order changes nothing, not even what `undo` would do. Nor does a line that isn't understood,
-  or a command that only reads, such as `if` or `grain J`.
-- An accepted order changes only the tenants that it names. A move keeps their growth and hunger, and
-  pruning resets only growth. The books get an entry, of the right kind and date, for each grain that
-  it evicts, prunes, spills or carries, and no others.
-- `undo` brings back exactly the game as it was before the latest order, and never goes back a season.
-
-Seasons
-- `next` passes exactly one season, until there have been forty. Each season starts with three orders.
-- The decade's weather depends on the seed alone, and nothing that you type changes the seed. The rain
-  forecast is at most a step out, and the dust forecast is 60% to 150% of the truth, rounded down.
-- The Great Rains never bring a drought, and the Dry Season never brings a storm.
-- Each season's dust lands in the crown, on the flats that its weather gives.
-- No entry contradicts its season's rain. Nothing washes down in a drought, only bromeliads feed in a
-  drought and only moss in a storm, only a storm flushes or tears off, and leaks and the frog's meals
-  need showers or a downpour. That these do happen, and to how many grains, is only tested.
-- The frog never holds more than two grains. After showers or a downpour she has at least one, unless
-  every tank is empty.
-- Each flowering that's counted was paid for in full, and no grain is spent on one that isn't counted.
-
-Surveys
-- A well-formed survey is refused exactly when the decade is over.
-- Its page is worked out from your question, the tenants, the books so far and the forecast, and from
-  nothing else. So neither the seed nor the weather to come can show in it. The forecast includes the
-  year's windward side, even when it reads "Little or no dust".
-- A survey tries the season on a copy of the tree. If the rain and the frog come as it supposed, and the
-  grains land where and in the order that it dealt them, the real season leaves the same tenants, books
-  and news as that trial. That it tries the rain and dust that you asked for, and reports the trial
-  rightly, is only tested. So is dust that lands in another order.
-- A rain's chance is 0% exactly when its time of year never brings it, or it's more than a step from
-  the forecast. The other percentages, and that the page prints the right ones, are only tested.
-
-A flat's list of grains
-- `grain J` is answered from flat J as it is now, even with no orders left or after the decade.
-- The grains that are picked for it are just those loose in the flat or in the tenant who lives there,
-  each once, in order of distinction. Putting them into lines and pages is only tested.
-- Its heading counts all of the flat's grains, held and loose. That the picture of the tree shows the
-  same number is only tested.
-- Each page has at most 23 lines.
-
-Reports
-- Grains are ranked for distinction by flowerings, then spells as a frog, then tenancies, and then by
-  which arrived first. Counting those honors is only tested.
-- `grain N` is answered from grain N's record, and a bare `grain` from the most distinguished grain's,
-  if that page exists.
-- A record's postings are divided into pages in order, each once and whole. That the page you ask for
-  is the one printed is only tested.
-- Unless a letter is a farewell, the species that signs it lives in the flat that it's from.
-- The final report and each page of a record have at most 23 lines. So do a season's report, if its
-  news wraps to at most five, and the reply to an order, if its receipt wraps to at most ten.
+  leaves the ground.
+- The weather depends on the seed alone, and the rain forecast is at most a step out.
+- Nothing happens to a grain that its season's weather rules out, and each flowering that's counted was
+  paid for in grains.
+- An order is refused exactly when NOTES.md says so, and then changes nothing. An accepted one changes
+  only the tenants that it names, and `undo` takes it back exactly. Asking a question changes nothing.
+- A survey is worked out from your question, the tree, its books and the forecast alone. Its trial of
+  a rain ends as the real season does, if the rain, the frog and each grain in turn come as supposed.
+- The grain that's picked as the most distinguished has the best honors. The grains that are picked for
+  a flat's list are just those in the flat, each once and in order.
+- The final report, and each page of a record or a list, has at most 23 lines. That rests on two checks
+  on every call, which would stop the game: that a summary has room, and that a paragraph fits a page.
 
 ## What's only tested
-Most of these are compared over whole random decades with a plain model (src/model.tests and
-src/chronicle.tests), which shares none of the game's rules. It does use the game's weather.
-- The rest of what a season does: how much is eaten and leaked, how far the rain runs, when a tenant
-  flowers, shade, shelter, which tank the frog picks, growth and hunger, who is torn off or starved
-  out, and which grains go first.
-- Every word and date of a service record and its summary. The dates of flowerings are also read back,
-  and compared with each season's news.
-- The news and figures in a season's report and in the final report, including the number of its
-  grain and the fig's count.
-- Every figure and note in a survey, and the dust and perch that it supposes. Its flats and its grains
-  to the ground are also compared with the next report, in real seasons that came as it supposed. Its
-  chances are compared with a table worked by hand, and with the weather of 10,000 decades.
-- Every line of every flat's list, after each order and season, and that its heading's count is the one
-  printed in the tree. That its pages give each grain once is also tested for 0 to 130 grains.
-- That a letter's topic is true of its writer, and that the most urgent come first.
-- That a summary which is too long for the screen leaves out only whole years.
-- That every reply fits 80 columns by 24 rows, beyond the heights above.
-- Reading commands, `retry`, the wording of receipts, and the verdict.
-- That `house` takes every name on the page of species, full or short, and answers them alike.
-- That the last line gives the seed, once, whether you leave by `quit` or by ending the input.
-- That every command which `help` shows is understood, that `rules` and `species` truly say who feeds
-  in which rain, and that `rules` names just the rain that never comes. These tests read the pages'
-  own words. The rest of their prose isn't checked against the game.
-- How often the forecast is right, that the wind holds for a year, and that seed 7 keeps its weather
-  from one build to the next.
-
-## What's checked as it runs
-The game stops with a panic, and doesn't print something false, if it's asked to move more grains than
-a place has, finds no grain to honor after ten years, has fewer than three lines left for that grain's
-summary, meets a posting that's taller than a page, is about to list a grain that's in no flat, or is
-asked for the chances after a forecast that can't be made. No test has reached any of these.
-A posting still fits if all 120 orders of a decade move its tenant.
+`stet test --thorough --scripts` tests the rest. Much of it is compared, over whole random decades, with
+a plain model of the game (src/model.tests and src/chronicle.tests), which borrows the game's weather
+but none of its rules. These things aren't proved:
+- Tenants eat, leak, flower, shade, grow and starve when they should, and by the right amounts.
+- The screen tells the truth about the state. That covers the tree, news, letters, surveys, lists,
+  service records and the final report, and the counting of a grain's honors.
+- Every reply fits 80 columns by 24 rows.
+- What you type is read rightly, `retry` starts afresh, and leaving tells you the seed.
+- The forecast and a survey's chances are right as often as they say.
+- The game's own pages give true commands and names, and truly say who feeds in which rain and which
+  rain never comes. The rest of their prose isn't checked at all.
