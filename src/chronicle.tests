@@ -1,6 +1,6 @@
 // What a grain's service record ought to say, written down as things happen to a grain of the
 // model, and what a report ought to say of the model's books and news. It shares no wording or
-// arithmetic with biography.stet or report.stet.
+// arithmetic with the game's code. Keep it that way, or one slip would change both.
 import ./building { Fortune }
 import ./model { Model, Speck }
 import ./species { Species }
@@ -119,7 +119,7 @@ pub fn Chronicle.summary(self) -> Text {
   text
 }
 
-// Returns the number of the most distinguished grain, by the rule in NOTES.md.
+// Returns the number of the most distinguished grain, by "Records and lists" in NOTES.md.
 pub fn best_number(model: Model, skies: [Weather]) -> Int {
   var best = 0, best_rank = (-1, -1, -1)
   for at, speck in model.specks {

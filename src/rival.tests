@@ -11,6 +11,7 @@ test "decisions matter: the manual does far better than orders given at random" 
   expect play(seed).flowerings.size > 2 * play_restlessly(seed, seed, _ => {}).flowerings.size
 }
 
+// The plan is under "Reports".
 test "the par is what the plan in NOTES.md gets in the plain model" (seed: u64) {
   var fig = Model()
   for sky in weather.decade(seed) {

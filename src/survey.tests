@@ -220,7 +220,8 @@ test "news of every flat wraps under its own column, and fits the screen" {
   ]
 }
 
-// The weather that NOTES.md says to suppose. Real dust lands in any order, so this is shuffled.
+// The weather that NOTES.md says to suppose, under "Weather and surveys". Real dust lands in any
+// order, so this is shuffled.
 fn modeled_sky(real: Weather, rain: Rain, grains: Int, edit rng: Rng) -> Weather {
   order = if real.forecast.side == :left { "abacbabd" } else { "cdcadcdb" }
   var dust = List.filled_by(grains, at => Flat.all[Int(order[at % 8] - 'a')])
